@@ -1,0 +1,20 @@
+# Notes
+
+## Open questions about the spec
+- **Does an item that was merged into a duplicate count as a survivor of its range?** Here it does,
+  since its index still reaches something. So a range over `a a b` comes back from deduplication as
+  two pieces, `a` and `a b`, which read as the same three items. Counting each survivor once would
+  give one range, and would silently shorten whatever the range describes.
+- **Should an index be 32 bits?** The spec sets no limit on a table's size, so an index takes 64
+  bits, and adding an item never fails. A mesh tool may prefer smaller references and a limit.
+
+## Rules that must always hold
+1. An index, a range or a renumbering for one table can't be used with a table of another tag.
+2. A renumbered index reaches the same item as before, or its chosen duplicate, or is reported
+   removed. It's reported removed only if I removed it.
+3. Applying two renumberings in turn equals applying their composition.
+4. Parallel tables that are given the same renumbering still line up, row for row.
+5. A range stays a range only if its survivors remain contiguous and in order. Otherwise I get it in
+   pieces, which hold all of its survivors, in their old order, and nothing else.
+6. I'm told of every reference that now dangles, and of no other.
+7. A call that's refused changes nothing.
