@@ -4,8 +4,13 @@
 pub module
 
 import ./ids
+import ./refusals
+import ./renumberings
 import ./vectors
+
+pub type Renumbering<From, To> = renumberings.Renumbering<From, To>
 
 pub type Id<Tag> = ids.Id<Tag>
 pub type Range<Tag> = ids.Range<Tag>
+pub type Refusal = refusals.Refusal
 pub type Vector<Tag, T> = vectors.Vector<Tag, T>

@@ -1,5 +1,7 @@
 // A table whose items are reached by tagged ids.
 import ./ids { Id, Range }
+import ./refusals { Refusal }
+import ./renumberings { Renumbering }
 
 // Tables that share a Tag share their ids, so give one Tag to a table and to those parallel to it.
 pub type Vector<Tag, T: Owned> { pub readonly items: List<T> }
@@ -64,3 +66,91 @@ pub fn Vector.map<Tag, T: Owned, U: Owned, E>(self, make: fn(T) -> U fails E) ->
 }
 
 pub fn Vector.into_list(take self) -> List<T> { take @items }
+
+// Removes the items for which `keep` returns false. The rest stay in order.
+pub fn Vector.retain<Tag, T: Owned, E>(
+  edit self,
+  keep: fn(Id<Tag>, T) -> Bool fails E,
+) -> Renumbering<Tag, Tag> fails E {
+  claim if fails { identical(@items, old @items) }
+  claim if succeeds { result.is_removal(old @items, @items) }
+
+  @keep_flagged(List.filled_by(@items.size, number => keep(Id(number), @items[number])))
+}
+
+// Removes the items with these ids, which may repeat and be in any order. The rest stay in order.
+pub fn Vector.remove(edit self, ids: [Id<Tag>]) -> Renumbering<Tag, Tag> fails Refusal {
+  claim fails == any id in ids { id.number >= old @items.size }
+  claim if fails { identical(@items, old @items) }
+  claim if succeeds { result.is_removal(old @items, @items) }
+  claim if succeeds {
+    every number, target in result.targets {
+      (target is none) == any id in ids { id.number == number }
+    }
+  }
+
+  var is_kept = List.filled(@items.size, true)
+  for done, id in ids {
+    invariant every number, flag in is_kept {
+      flag == every gone in ids[..done] { gone.number != number }
+    }
+
+    if not @has(id) { fail :unknown_id(id.number, @size()) }
+    is_kept[id.number] = false
+  }
+
+  @keep_flagged(is_kept)
+}
+
+fn Vector.keep_flagged(edit self, is_kept: [Bool]) -> Renumbering<Tag, Tag> {
+  proved require is_kept.size == @items.size
+  claim result.is_removal(old @items, @items)
+  claim every number, flag in is_kept { (result.targets[number] is not none) == flag }
+
+  renumbering = renumberings.keeping<Tag>(is_kept)
+  @move_items(renumbering)
+  renumbering
+}
+
+// Makes the same change to this table that produced the renumbering in a parallel one.
+pub fn Vector.renumber(edit self, renumbering: Renumbering<Tag, Tag>) fails Refusal {
+  claim fails == (old @items.size != renumbering.old_size())
+  claim if fails { identical(@items, old @items) } else { renumbering.carries(old @items, @items) }
+
+  if @size() != renumbering.old_size() { fail :wrong_size(renumbering.old_size(), @size()) }
+  @move_items(renumbering)
+}
+
+// Every change of numbers comes through here, so a table can't disagree with its renumbering.
+fn Vector.move_items(edit self, renumbering: Renumbering<Tag, Tag>) {
+  proved require @items.size == renumbering.old_size()
+  claim renumbering.carries(old @items, @items)
+
+  // An item can't be moved out of a list's middle, but it can be taken out of an optional there.
+  spec before = @items
+  var waiting = as_optionals(@items.take())
+  @items.reserve(renumbering.new_size())
+  for done, source in renumbering.sources {
+    invariant @items.size == done and waiting.size == before.size
+    invariant every number, slot in waiting {
+      if slot is some(item) { identical(item, before[number]) }
+    }
+
+    invariant every number in 0..done {
+      renumbering.sources[number] is some(id) and identical(@items[number], before[id.number])
+    }
+
+    old_id = source else panic("every new id has a source")
+    @items.push(waiting[old_id.number].take() else panic("no two new ids have the same source"))
+  }
+}
+
+fn as_optionals<T: Owned>(take items: List<T>) -> List<T?> {
+  claim result.size == old items.size
+  claim every number, item in old items { identical(result[number], some(item)) }
+
+  var optionals = List<T?>()
+  optionals.reserve(items.size)
+  for item in take items { optionals.push(item) }
+  optionals
+}

@@ -1,0 +1,114 @@
+// A value that says where each of a table's items went.
+import ./ids { Id }
+import ./refusals { Refusal }
+
+// Maps the ids of a table before a change, which are tagged From, to its ids afterward.
+pub type Renumbering<From, To> {
+  // For each old id, its new one, or none if it was removed.
+  internal readonly targets: List<Id<To>?>,
+  // For each new id, the old one whose item is there.
+  internal readonly sources: List<Id<From>?>,
+}
+  claim every target in @targets {
+    if target is some(new_id) { new_id.number < @sources.size }
+  }
+  claim every number, source in @sources {
+    if source is some(old_id) {
+      old_id.number < @targets.size
+        and @targets[old_id.number] is some(back)
+        and back.number == number
+    }
+  }
+
+// Keeps the flagged items, in their order, and removes the rest.
+internal fn keeping<Tag>(is_kept: [Bool]) -> Renumbering<Tag, Tag> {
+  claim result.targets.size == is_kept.size
+  claim every number, flag in is_kept { (result.targets[number] is not none) == flag }
+  claim result.has_no_gaps() and result.merges_nothing() and result.keeps_order()
+
+  var targets = List<Id<Tag>?>(), sources = List<Id<Tag>?>()
+  targets.reserve(is_kept.size)
+  for number, flag in is_kept {
+    if flag {
+      targets.push(Id<Tag>(sources.size))
+      sources.push(Id<Tag>(number))
+    } else {
+      targets.push(none)
+    }
+  }
+
+  Renumbering { targets, sources }
+}
+
+// The size of the table before the change.
+pub fn Renumbering.old_size(self) -> Size { @targets.size }
+
+// The size of the table after the change.
+pub fn Renumbering.new_size(self) -> Size { @sources.size }
+
+// Returns the new id for an old one, or none if its item was removed.
+pub fn Renumbering.apply(self, id: Id<From>) -> Id<To>? fails Refusal {
+  claim fails == (id.number >= @old_size())
+  claim if succeeds { result == @targets[id.number] }
+
+  if id.number >= @old_size() { fail :unknown_id(id.number, @old_size()) }
+  @targets[id.number]
+}
+
+// Returns the old id of the item that now has this one.
+pub fn Renumbering.source(self, id: Id<To>) -> Id<From>? fails Refusal {
+  claim fails == (id.number >= @new_size())
+  claim if succeeds { result == @sources[id.number] }
+
+  if id.number >= @new_size() { fail :unknown_id(id.number, @new_size()) }
+  @sources[id.number]
+}
+
+// Lists the old ids whose items were removed, in order.
+pub fn Renumbering.removed(self) -> List<Id<From>> {
+  var removed = List<Id<From>>()
+  for number, target in @targets {
+    if target is none { removed.push(Id(number)) }
+  }
+
+  removed
+}
+
+// The claims are written in terms of these definitions, which are never compiled.
+
+// Whether `after` has the item from `before` at each new id that has a source.
+pub spec fn Renumbering.carries<From, To, T: Exact>(self, before: [T], after: [T]) -> Bool {
+  before.size == @targets.size
+    and after.size == @sources.size
+    and every number, source in @sources {
+      if source is some(old_id) { identical(after[number], before[old_id.number]) }
+    }
+}
+
+// Whether every new id comes from an old one.
+pub spec fn Renumbering.has_no_gaps(self) -> Bool {
+  every source in @sources { source is not none }
+}
+
+// Whether every old id that wasn't removed still has its own item, and not a duplicate's.
+pub spec fn Renumbering.merges_nothing(self) -> Bool {
+  every number, target in @targets {
+    if target is some(new_id) {
+      @sources[new_id.number] is some(back) and back.number == number
+    }
+  }
+}
+
+// Whether the items that are left are in their old order.
+pub spec fn Renumbering.keeps_order(self) -> Bool {
+  every later in 0..@sources.size {
+    every earlier in 0..later {
+      if @sources[earlier] is some(a) and @sources[later] is some(b) { a.number < b.number }
+    }
+  }
+}
+
+// Whether this is how `before` became `after`, by nothing but dropping some items.
+pub spec fn Renumbering.is_removal<From, To, T: Exact>(self, before: [T], after: [T]) -> Bool {
+  @carries(before, after) and @has_no_gaps() and @merges_nothing() and @keeps_order()
+}

@@ -1,0 +1,16 @@
+import typedvec { Id, Renumbering, Vector }
+
+pub data Word {}
+
+pub fn words_of(text: Str) -> Vector<Word, Text> { Vector.of(text.words().map(word => Text(word))) }
+
+pub fn ids_of(numbers: [Size]) -> List<Id<Word>> { numbers.map(number => Id<Word>(number)) }
+
+// Shows where each old id went, as in "0 - 1" if the second of three was removed.
+pub fn shown<From, To>(renumbering: Renumbering<From, To>) -> Text {
+  List
+    .filled_by(renumbering.old_size(), number => {
+      if renumbering.apply(Id(number)) is some(id) { "{id.number}" } else { Text("-") }
+    })
+    .join(" ")
+}
