@@ -40,6 +40,17 @@ internal fn keeping<Tag>(is_kept: [Bool]) -> Renumbering<Tag, Tag> {
   Renumbering { targets, sources }
 }
 
+// Keeps the items that chose themselves, in their order, and sends each other id to its choice.
+internal fn merging<Tag>(choices: [Id<Tag>]) -> Renumbering<Tag, Tag> {
+  proved require are_final(choices)
+  claim result.targets.size == choices.size and result.has_no_gaps() and result.keeps_order()
+  claim every number, choice in choices { result.leads_to(number, choice.number) }
+
+  is_kept = List.filled_by(choices.size, number => choices[number].number == number)
+  kept = keeping<Tag>(is_kept)
+  Renumbering { targets: choices.map(choice => kept.targets[choice.number]), sources: kept.sources }
+}
+
 // The size of the table before the change.
 pub fn Renumbering.old_size(self) -> Size { @targets.size }
 
@@ -111,4 +122,19 @@ pub spec fn Renumbering.keeps_order(self) -> Bool {
 // Whether this is how `before` became `after`, by nothing but dropping some items.
 pub spec fn Renumbering.is_removal<From, To, T: Exact>(self, before: [T], after: [T]) -> Bool {
   @carries(before, after) and @has_no_gaps() and @merges_nothing() and @keeps_order()
+}
+
+// Whether the old id `number` now reaches the item that had the old id `reached`.
+pub spec fn Renumbering.leads_to(self, number: Int, reached: Int) -> Bool {
+  0 <= number < @targets.size
+    and @targets[number] is some(new_id)
+    and @sources[new_id.number] is some(old_id)
+    and old_id.number == reached
+}
+
+// Whether each choice is an item that chose itself.
+internal spec fn are_final<Tag>(choices: [Id<Tag>]) -> Bool {
+  every choice in choices {
+    choice.number < choices.size and choices[choice.number] == choice
+  }
 }

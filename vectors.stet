@@ -112,6 +112,90 @@ fn Vector.keep_flagged(edit self, is_kept: [Bool]) -> Renumbering<Tag, Tag> {
   renumbering
 }
 
+// Keeps the first of each set of equal items, wherever in the table the others are.
+pub fn Vector.deduplicate<Tag, T: Owned + Key + Copy>(edit self) -> Renumbering<Tag, Tag> {
+  claim result.carries(old @items, @items) and result.has_no_gaps() and result.keeps_order()
+  claim every number, item in old @items {
+    result.targets[number] is some(id) and @items[id.number] == item
+  }
+
+  claim every later in 0..@items.size {
+    every earlier in 0..later { @items[earlier] != @items[later] }
+  }
+
+  @deduplicate_by(item => item)
+}
+
+// Keeps the first of each set of items that have equal keys, and sends the others' ids to it.
+pub fn Vector.deduplicate_by<Tag, T: Owned, K: Key + Copy, E>(
+  edit self,
+  key: fn(T) -> K fails E,
+) -> Renumbering<Tag, Tag> fails E {
+  claim if fails { identical(@items, old @items) }
+  claim if succeeds {
+    result.carries(old @items, @items) and result.has_no_gaps() and result.keeps_order()
+  }
+
+  @merge_chosen(first_occurrences<Tag, K>(@items.map(key)))
+}
+
+// For each key, finds the first one that's equal to it.
+fn first_occurrences<Tag, K: Key + Copy>(keys: [K]) -> List<Id<Tag>> {
+  claim result.size == keys.size and renumberings.are_final(result)
+  claim every number, first in result {
+    first.number <= number
+      and keys[first.number] == keys[number]
+      and every earlier in 0..first.number { keys[earlier] != keys[number] }
+  }
+
+  var firsts = Map<K, Id<Tag>>(), choices = List<Id<Tag>>()
+  choices.reserve(keys.size)
+  for number, key in keys {
+    invariant choices.size == number
+    invariant every seen, first in firsts { first.number < number and keys[first.number] == seen }
+    invariant every earlier in 0..number {
+      firsts.get(keys[earlier]) is some(first)
+        and first == choices[earlier]
+        and first.number <= earlier
+    }
+
+    choices.push(firsts.get_or_insert(key, Id(number)))
+  }
+
+  choices
+}
+
+// Merges each item into the duplicate that `choose` returns for it, which may come earlier or
+// later. An item is kept if it's its own choice. A chain of choices is refused, since it may be a
+// cycle.
+pub fn Vector.merge_duplicates<Tag, T: Owned, E>(
+  edit self,
+  choose: fn(Id<Tag>, T) -> Id<Tag> fails E,
+) -> Renumbering<Tag, Tag> fails Refusal | E {
+  claim if fails { identical(@items, old @items) }
+  claim if succeeds {
+    result.carries(old @items, @items) and result.has_no_gaps() and result.keeps_order()
+  }
+
+  choices = List.filled_by(@items.size, number => choose(Id(number), @items[number]))
+  for choice in choices {
+    if not @has(choice) { fail Refusal.unknown_id(choice.number, @size()) }
+    if choices[choice.number] != choice { fail Refusal.chosen_not_kept(choice.number) }
+  }
+
+  @merge_chosen(choices)
+}
+
+fn Vector.merge_chosen(edit self, choices: [Id<Tag>]) -> Renumbering<Tag, Tag> {
+  proved require choices.size == @items.size and renumberings.are_final(choices)
+  claim result.carries(old @items, @items) and result.has_no_gaps() and result.keeps_order()
+  claim every number, choice in choices { result.leads_to(number, choice.number) }
+
+  renumbering = renumberings.merging(choices)
+  @move_items(renumbering)
+  renumbering
+}
+
 // Makes the same change to this table that produced the renumbering in a parallel one.
 pub fn Vector.renumber(edit self, renumbering: Renumbering<Tag, Tag>) fails Refusal {
   claim fails == (old @items.size != renumbering.old_size())

@@ -1,0 +1,40 @@
+import typedvec { Id, Refusal, Vector }
+import ./helpers { Word, ids_of, shown, words_of }
+
+test "equal items are merged into the first, even if they aren't neighbors" {
+  var words = words_of("ash elm ash oak elm")
+  renumbering = words.deduplicate()
+  expect words.items == ["ash", "elm", "oak"] and shown(renumbering) == "0 1 0 2 1"
+  expect renumbering.removed() == []
+}
+
+test "a key can be a borrowed part of the item" {
+  var words = words_of("ash elm alder")
+  expect shown(words.deduplicate_by(word => word.first_bytes(1))) == "0 1 0"
+  expect words.items == ["ash", "elm"]
+}
+
+test "an empty table has no duplicates" {
+  var words = words_of("")
+  expect shown(words.deduplicate()) == ""
+}
+
+test "a parallel table keeps the row of the duplicate that was chosen" {
+  var words = words_of("ash elm Ash"), heights = Vector<Word, Int>.of([1, 2, 3])
+  renumbering = words.merge_duplicates((id, word) => if word == "ash" { Id(2) } else { id })
+  heights.renumber(renumbering)
+  expect shown(renumbering) == "1 0 1"
+  expect words.items == ["elm", "Ash"] and heights.items == [2, 3]
+}
+
+test "a choice that's unknown, or isn't kept, is refused" {
+  (numbers, refusal) = each(
+    ([0, 3, 2], Refusal.unknown_id(3, 3)),
+    ([1, 2, 2], Refusal.chosen_not_kept(1)),
+    ([1, 0, 2], Refusal.chosen_not_kept(1)),
+  )
+
+  var words = words_of("ash elm oak")
+  expect words.merge_duplicates((id, _) => Id(numbers[id.number])) fails refusal
+  expect words.items == ["ash", "elm", "oak"]
+}
