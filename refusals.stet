@@ -3,17 +3,20 @@
 pub type Refusal =
   // An id is past the end of the table, so it's out of date or belongs to another table.
   | unknown_id(number: Size, table_size: Size)
-  // A table or a renumbering doesn't have the size that the renumbering was made for.
+  // A table isn't the size that a renumbering is for, or a new order isn't the size of its table.
   | wrong_size(expected: Size, actual: Size)
   // An item was chosen to stand for its duplicates, but was itself merged into another.
   | chosen_not_kept(number: Size)
+  // A new order names an item twice.
+  | repeated_id(number: Size)
 
 Refusal is Shown {
   fn text(self) -> Text {
     match self {
       :unknown_id(number, table_size) => "there's no #{number} in a table of size {table_size}"
-      :wrong_size(expected, actual) => "expected a table of size {expected}, but got {actual}"
+      :wrong_size(expected, actual) => "expected a size of {expected}, but got {actual}"
       :chosen_not_kept(number) => "#{number} was chosen as a duplicate, but isn't kept itself"
+      :repeated_id(number) => "#{number} comes twice in the new order"
     }
   }
 }

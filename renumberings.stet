@@ -51,6 +51,34 @@ internal fn merging<Tag>(choices: [Id<Tag>]) -> Renumbering<Tag, Tag> {
   Renumbering { targets: choices.map(choice => kept.targets[choice.number]), sources: kept.sources }
 }
 
+// Moves the item with the old id `order[n]` to position n.
+internal fn ordering<Tag>(order: [Id<Tag>]) -> Renumbering<Tag, Tag> {
+  proved require is_order(order)
+  claim result.targets.size == order.size and result.sources.size == order.size
+  claim every number, id in order { result.sources[number] == some(id) }
+  claim result.has_no_gaps() and result.merges_nothing() and result.removes_nothing()
+
+  var targets = List<Id<Tag>?>.filled(order.size, none)
+  for done, id in order {
+    invariant targets.size == order.size
+    invariant every number in 0..done {
+      targets[order[number].number] is some(target) and target.number == number
+    }
+
+    invariant every number, target in targets {
+      if target is some(new_id) {
+        new_id.number < done and order[new_id.number].number == number
+      }
+    }
+
+    invariant targets.count(target => target is none) == order.size - done
+
+    targets[id.number] = Id<Tag>(done)
+  }
+
+  Renumbering { targets, sources: order.map(id => some(id)) }
+}
+
 // The size of the table before the change.
 pub fn Renumbering.old_size(self) -> Size { @targets.size }
 
@@ -136,5 +164,21 @@ pub spec fn Renumbering.leads_to(self, number: Int, reached: Int) -> Bool {
 internal spec fn are_final<Tag>(choices: [Id<Tag>]) -> Bool {
   every choice in choices {
     choice.number < choices.size and choices[choice.number] == choice
+  }
+}
+
+pub spec fn Renumbering.removes_nothing(self) -> Bool {
+  every target in @targets { target is not none }
+}
+
+// Whether this is how `before` became `after`, by nothing but moving items around.
+pub spec fn Renumbering.is_reordering<From, To, T: Exact>(self, before: [T], after: [T]) -> Bool {
+  @carries(before, after) and @has_no_gaps() and @merges_nothing() and @removes_nothing()
+}
+
+// Whether these are all the ids of a table of their number, each of them once.
+internal spec fn is_order<Tag>(ids: [Id<Tag>]) -> Bool {
+  every later, id in ids {
+    id.number < ids.size and every earlier in 0..later { ids[earlier] != id }
   }
 }

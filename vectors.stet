@@ -196,6 +196,79 @@ fn Vector.merge_chosen(edit self, choices: [Id<Tag>]) -> Renumbering<Tag, Tag> {
   renumbering
 }
 
+// Sorts the items, and keeps equal ones in their order. A NaN goes last, as it does in a List.
+pub fn Vector.sort<Tag, T: Owned + Ordered>(edit self) -> Renumbering<Tag, Tag> {
+  claim result.is_reordering(old @items, @items)
+  claim every later in 0..@items.size {
+    every earlier in 0..later { not (@items[later] < @items[earlier]) }
+  }
+
+  @sort_by(item => borrowed(item))
+}
+
+// Lets an item be its own key without being copied.
+fn borrowed<T>(item: T) -> read T { item }
+
+// Sorts the items by a key, and keeps those with equal keys in their order.
+pub fn Vector.sort_by<Tag, T: Owned, K: Ordered, E>(
+  edit self,
+  key: fn(T) -> K fails E,
+) -> Renumbering<Tag, Tag> fails E {
+  claim if fails { identical(@items, old @items) } else { result.is_reordering(old @items, @items) }
+
+  var order = List.filled_by(@items.size, number => Id<Tag>(number))
+  order.sort_by(id => key(@items[id.number]))
+  @put_in_order(order)
+}
+
+// Sorts the items by a test of whether one comes strictly before another. Ties keep their order.
+pub fn Vector.sort_with<Tag, T: Owned, E>(
+  edit self,
+  before: fn(T, T) -> Bool fails E,
+) -> Renumbering<Tag, Tag> fails E {
+  claim if fails { identical(@items, old @items) } else { result.is_reordering(old @items, @items) }
+
+  @put_in_order(@items.sorted_indexes(before).map(number => Id<Tag>(number)))
+}
+
+// Puts the items in the order in which their ids are listed. Each id has to be there once.
+pub fn Vector.reorder(edit self, order: [Id<Tag>]) -> Renumbering<Tag, Tag> fails Refusal {
+  claim succeeds == (order.size == old @items.size and renumberings.is_order(order))
+  claim if fails { identical(@items, old @items) } else { result.is_reordering(old @items, @items) }
+  claim if succeeds {
+    every number, id in order { result.sources[number] == some(id) }
+  }
+
+  if order.size != @size() { fail :wrong_size(@size(), order.size) }
+  var is_listed = List.filled(order.size, false)
+  for done, id in order {
+    invariant every number, flag in is_listed {
+      flag == any earlier in 0..done { order[earlier].number == number }
+    }
+
+    invariant every later in 0..done {
+      order[later].number < order.size
+        and every earlier in 0..later { order[earlier] != order[later] }
+    }
+
+    if not @has(id) { fail :unknown_id(id.number, @size()) }
+    if is_listed[id.number] { fail :repeated_id(id.number) }
+    is_listed[id.number] = true
+  }
+
+  @put_in_order(order)
+}
+
+fn Vector.put_in_order(edit self, order: [Id<Tag>]) -> Renumbering<Tag, Tag> {
+  proved require order.size == @items.size and renumberings.is_order(order)
+  claim result.is_reordering(old @items, @items)
+  claim every number, id in order { result.sources[number] == some(id) }
+
+  renumbering = renumberings.ordering(order)
+  @move_items(renumbering)
+  renumbering
+}
+
 // Makes the same change to this table that produced the renumbering in a parallel one.
 pub fn Vector.renumber(edit self, renumbering: Renumbering<Tag, Tag>) fails Refusal {
   claim fails == (old @items.size != renumbering.old_size())
