@@ -20,6 +20,20 @@ pub type Renumbering<From, To> {
     }
   }
 
+Renumbering is Equal
+
+// Leaves each id of a table of this size as it is. It's the start for a chain of `then` calls.
+pub fn Renumbering.identity(size: Size) -> Renumbering<From, To> {
+  claim result.targets.size == size and result.sources.size == size
+  claim every number in 0..size { result.targets[number] is some(id) and id.number == number }
+  claim result.has_no_gaps() and result.merges_nothing()
+
+  Renumbering {
+    targets: List.filled_by(size, number => some(Id<To>(number))),
+    sources: List.filled_by(size, number => some(Id<From>(number))),
+  }
+}
+
 // Keeps the flagged items, in their order, and removes the rest.
 internal fn keeping<Tag>(is_kept: [Bool]) -> Renumbering<Tag, Tag> {
   claim result.targets.size == is_kept.size
@@ -111,6 +125,35 @@ pub fn Renumbering.removed(self) -> List<Id<From>> {
   }
 
   removed
+}
+
+// Composes two renumberings into one that does this one's work and then the next one's.
+pub fn Renumbering.then<From, To, Last>(
+  self,
+  next: Renumbering<To, Last>,
+) -> Renumbering<From, Last> fails Refusal {
+  claim fails == (next.old_size() != @new_size())
+  claim if succeeds {
+    result.targets.size == @targets.size and result.sources.size == next.sources.size
+  }
+
+  claim if succeeds {
+    every number, target in @targets {
+      result.targets[number] == if target is some(id) { next.targets[id.number] } else { none }
+    }
+  }
+
+  claim if succeeds {
+    every number, source in next.sources {
+      result.sources[number] == if source is some(id) { @sources[id.number] } else { none }
+    }
+  }
+
+  if next.old_size() != @new_size() { fail :wrong_size(@new_size(), next.old_size()) }
+  Renumbering {
+    targets: @targets.map(target => next.targets[(try target).number]),
+    sources: next.sources.map(source => @sources[(try source).number]),
+  }
 }
 
 // The claims are written in terms of these definitions, which are never compiled.
