@@ -9,6 +9,8 @@ pub type Refusal =
   | chosen_not_kept(number: Size)
   // A new order names an item twice.
   | repeated_id(number: Size)
+  // A renumbering has new ids that no old item goes to, so the table would have gaps.
+  | unfilled(count: Int)
 
 Refusal is Shown {
   fn text(self) -> Text {
@@ -17,6 +19,7 @@ Refusal is Shown {
       :wrong_size(expected, actual) => "expected a size of {expected}, but got {actual}"
       :chosen_not_kept(number) => "#{number} was chosen as a duplicate, but isn't kept itself"
       :repeated_id(number) => "#{number} comes twice in the new order"
+      :unfilled(count) => "the renumbering leaves {count.with_noun("place", "places")} with no item"
     }
   }
 }

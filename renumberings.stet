@@ -2,21 +2,22 @@
 import ./ids { Id }
 import ./refusals { Refusal }
 
-// Maps the ids of a table before a change, which are tagged From, to its ids afterward.
+// Maps the ids of a table before a change, which are tagged From, to its ids afterward. It stores
+// nothing for each new id, so appending a small table to a large one is cheap.
 pub type Renumbering<From, To> {
   // For each old id, its new one, or none if it was removed.
   internal readonly targets: List<Id<To>?>,
-  // For each new id, the old one whose item is there.
-  internal readonly sources: List<Id<From>?>,
-}
-  claim every target in @targets {
-    if target is some(new_id) { new_id.number < @sources.size }
+  // For each old id, whether its own item is at the target. A merged id has only a duplicate there.
+  internal readonly is_kept: List<Bool>,
+  internal readonly target_count: Size,
+} where is_kept.size == targets.size
+  claim every number, target in @targets {
+    if target is some(id) { id.number < @target_count } else { not @is_kept[number] }
   }
-  claim every number, source in @sources {
-    if source is some(old_id) {
-      old_id.number < @targets.size
-        and @targets[old_id.number] is some(back)
-        and back.number == number
+  // No two items are sent to one place.
+  claim every later in 0..@targets.size {
+    every earlier in 0..later {
+      if @is_kept[earlier] and @is_kept[later] { @targets[earlier] != @targets[later] }
     }
   }
 
@@ -24,53 +25,54 @@ Renumbering is Equal
 
 // Leaves each id of a table of this size as it is. It's the start for a chain of `then` calls.
 pub fn Renumbering.identity(size: Size) -> Renumbering<From, To> {
-  claim result.targets.size == size and result.sources.size == size
-  claim every number in 0..size { result.targets[number] is some(id) and id.number == number }
-  claim result.has_no_gaps() and result.merges_nothing()
+  claim result.old_size() == size and result.new_size() == size
+  claim every number in 0..size { result.moves(number, number) }
 
   Renumbering {
     targets: List.filled_by(size, number => some(Id<To>(number))),
-    sources: List.filled_by(size, number => some(Id<From>(number))),
+    is_kept: List.filled(size, true),
+    target_count: size,
   }
 }
 
 // Keeps the flagged items, in their order, and removes the rest.
-internal fn keeping<Tag>(is_kept: [Bool]) -> Renumbering<Tag, Tag> {
-  claim result.targets.size == is_kept.size
-  claim every number, flag in is_kept { (result.targets[number] is not none) == flag }
+internal fn keeping<Tag>(take is_kept: List<Bool>) -> Renumbering<Tag, Tag> {
+  claim result.is_kept == old is_kept
   claim result.has_no_gaps() and result.merges_nothing() and result.keeps_order()
 
-  var targets = List<Id<Tag>?>(), sources = List<Id<Tag>?>()
+  var targets = List<Id<Tag>?>(), count: Size = 0
   targets.reserve(is_kept.size)
-  for number, flag in is_kept {
-    if flag {
-      targets.push(Id<Tag>(sources.size))
-      sources.push(Id<Tag>(number))
-    } else {
-      targets.push(none)
+  for done, flag in is_kept {
+    invariant targets.size == done and count == is_kept[..done].count(kept => kept)
+    invariant every number, target in targets {
+      if target is some(id) { is_kept[number] and id.number < count } else { not is_kept[number] }
     }
+
+    invariant are_rising(targets)
+
+    targets.push(if flag { Id<Tag>(count) } else { none })
+    count += Int(flag)
   }
 
-  Renumbering { targets, sources }
+  Renumbering { targets, is_kept, target_count: count }
 }
 
 // Keeps the items that chose themselves, in their order, and sends each other id to its choice.
 internal fn merging<Tag>(choices: [Id<Tag>]) -> Renumbering<Tag, Tag> {
   proved require are_final(choices)
-  claim result.targets.size == choices.size and result.has_no_gaps() and result.keeps_order()
-  claim every number, choice in choices { result.leads_to(number, choice.number) }
+  claim result.old_size() == choices.size and result.has_no_gaps() and result.keeps_order()
+  claim result.follows(choices)
 
-  is_kept = List.filled_by(choices.size, number => choices[number].number == number)
-  kept = keeping<Tag>(is_kept)
-  Renumbering { targets: choices.map(choice => kept.targets[choice.number]), sources: kept.sources }
+  kept = keeping<Tag>(List.filled_by(choices.size, number => choices[number].number == number))
+  Renumbering { ..kept, targets: choices.map(choice => kept.targets[choice.number]) }
 }
 
 // Moves the item with the old id `order[n]` to position n.
 internal fn ordering<Tag>(order: [Id<Tag>]) -> Renumbering<Tag, Tag> {
   proved require is_order(order)
-  claim result.targets.size == order.size and result.sources.size == order.size
-  claim every number, id in order { result.sources[number] == some(id) }
-  claim result.has_no_gaps() and result.merges_nothing() and result.removes_nothing()
+  claim result.old_size() == order.size and result.new_size() == order.size
+  claim every number, id in order { result.moves(id.number, number) }
+  claim result.has_no_gaps() and result.keeps_everything()
 
   var targets = List<Id<Tag>?>.filled(order.size, none)
   for done, id in order {
@@ -90,14 +92,14 @@ internal fn ordering<Tag>(order: [Id<Tag>]) -> Renumbering<Tag, Tag> {
     targets[id.number] = Id<Tag>(done)
   }
 
-  Renumbering { targets, sources: order.map(id => some(id)) }
+  Renumbering { targets, is_kept: List.filled(order.size, true), target_count: order.size }
 }
 
 // The size of the table before the change.
 pub fn Renumbering.old_size(self) -> Size { @targets.size }
 
 // The size of the table after the change.
-pub fn Renumbering.new_size(self) -> Size { @sources.size }
+pub fn Renumbering.new_size(self) -> Size { @target_count }
 
 // Returns the new id for an old one, or none if its item was removed.
 pub fn Renumbering.apply(self, id: Id<From>) -> Id<To>? fails Refusal {
@@ -106,15 +108,6 @@ pub fn Renumbering.apply(self, id: Id<From>) -> Id<To>? fails Refusal {
 
   if id.number >= @old_size() { fail :unknown_id(id.number, @old_size()) }
   @targets[id.number]
-}
-
-// Returns the old id of the item that now has this one.
-pub fn Renumbering.source(self, id: Id<To>) -> Id<From>? fails Refusal {
-  claim fails == (id.number >= @new_size())
-  claim if succeeds { result == @sources[id.number] }
-
-  if id.number >= @new_size() { fail :unknown_id(id.number, @new_size()) }
-  @sources[id.number]
 }
 
 // Lists the old ids whose items were removed, in order.
@@ -134,59 +127,111 @@ pub fn Renumbering.then<From, To, Last>(
 ) -> Renumbering<From, Last> fails Refusal {
   claim fails == (next.old_size() != @new_size())
   claim if succeeds {
-    result.targets.size == @targets.size and result.sources.size == next.sources.size
+    result.old_size() == @old_size() and result.new_size() == next.new_size()
   }
 
   claim if succeeds {
     every number, target in @targets {
-      result.targets[number] == if target is some(id) { next.targets[id.number] } else { none }
-    }
-  }
-
-  claim if succeeds {
-    every number, source in next.sources {
-      result.sources[number] == if source is some(id) { @sources[id.number] } else { none }
+      if target is some(id) {
+        result.targets[number] == next.targets[id.number]
+          and result.is_kept[number] == (@is_kept[number] and next.is_kept[id.number])
+      } else {
+        result.targets[number] is none
+      }
     }
   }
 
   if next.old_size() != @new_size() { fail :wrong_size(@new_size(), next.old_size()) }
   Renumbering {
     targets: @targets.map(target => next.targets[(try target).number]),
-    sources: next.sources.map(source => @sources[(try source).number]),
+    is_kept: List.filled_by(@old_size(), number => {
+      @is_kept[number] and @targets[number] is some(id) and next.is_kept[id.number]
+    }),
+    target_count: next.target_count,
   }
+}
+
+// Maps each new id back to the old id of the item that's there, which is the chosen one of any
+// duplicates. The inverse of a sort puts a table back as it was.
+pub fn Renumbering.inverse(self) -> Renumbering<To, From> {
+  claim result.old_size() == @new_size() and result.new_size() == @old_size()
+  claim every number, target in @targets {
+    if @is_kept[number] and target is some(id) { result.moves(id.number, number) }
+  }
+
+  claim every number, source in result.targets {
+    if source is some(id) { @moves(id.number, number) }
+  }
+
+  var sources = List<Id<From>?>.filled(@target_count, none)
+  for done, target in @targets {
+    invariant sources.size == @target_count
+    invariant every number, source in sources {
+      if source is some(id) { id.number < done and @moves(id.number, number) }
+    }
+
+    invariant every number in 0..done {
+      if @is_kept[number] and @targets[number] is some(id) {
+        sources[id.number] is some(back) and back.number == number
+      }
+    }
+
+    if @is_kept[done] and target is some(id) { sources[id.number] = Id<From>(done) }
+  }
+
+  is_kept = sources.map(source => source is not none)
+  Renumbering { targets: sources, is_kept, target_count: @old_size() }
 }
 
 // The claims are written in terms of these definitions, which are never compiled.
 
-// Whether `after` has the item from `before` at each new id that has a source.
+// Whether the item with this old number is the one that has this new number.
+pub spec fn Renumbering.moves(self, old_number: Int, new_number: Int) -> Bool {
+  0 <= old_number < @targets.size
+    and @is_kept[old_number]
+    and @targets[old_number] is some(id)
+    and id.number == new_number
+}
+
+// Whether each item of `before` that's kept is at its new id in `after`.
 pub spec fn Renumbering.carries<From, To, T: Exact>(self, before: [T], after: [T]) -> Bool {
   before.size == @targets.size
-    and after.size == @sources.size
-    and every number, source in @sources {
-      if source is some(old_id) { identical(after[number], before[old_id.number]) }
+    and after.size == @target_count
+    and every number, target in @targets {
+      if @is_kept[number] and target is some(id) { identical(after[id.number], before[number]) }
     }
 }
 
-// Whether every new id comes from an old one.
-pub spec fn Renumbering.has_no_gaps(self) -> Bool {
-  every source in @sources { source is not none }
+// Whether the items that are kept fill the new table, given that no two share a place.
+pub spec fn Renumbering.has_no_gaps(self) -> Bool { @is_kept.count(kept => kept) == @target_count }
+
+pub spec fn Renumbering.keeps_everything(self) -> Bool {
+  every kept in @is_kept { kept }
 }
 
 // Whether every old id that wasn't removed still has its own item, and not a duplicate's.
 pub spec fn Renumbering.merges_nothing(self) -> Bool {
-  every number, target in @targets {
-    if target is some(new_id) {
-      @sources[new_id.number] is some(back) and back.number == number
+  every number, target in @targets { @is_kept[number] == (target is not none) }
+}
+
+// Whether the items that are kept are in their old order.
+pub spec fn Renumbering.keeps_order(self) -> Bool {
+  every later in 0..@targets.size {
+    every earlier in 0..later {
+      if @is_kept[earlier] and @is_kept[later] {
+        @targets[earlier] is some(a) and @targets[later] is some(b) and a.number < b.number
+      }
     }
   }
 }
 
-// Whether the items that are left are in their old order.
-pub spec fn Renumbering.keeps_order(self) -> Bool {
-  every later in 0..@sources.size {
-    every earlier in 0..later {
-      if @sources[earlier] is some(a) and @sources[later] is some(b) { a.number < b.number }
-    }
+// Whether each old id goes where its choice does, and just the items that were chosen are kept.
+pub spec fn Renumbering.follows(self, choices: [Id<From>]) -> Bool {
+  choices.size == @targets.size and every number, choice in choices {
+    choice.number < choices.size
+      and @is_kept[choice.number]
+      and @targets[number] == @targets[choice.number]
+      and @is_kept[number] == (choice.number == number)
   }
 }
 
@@ -195,12 +240,9 @@ pub spec fn Renumbering.is_removal<From, To, T: Exact>(self, before: [T], after:
   @carries(before, after) and @has_no_gaps() and @merges_nothing() and @keeps_order()
 }
 
-// Whether the old id `number` now reaches the item that had the old id `reached`.
-pub spec fn Renumbering.leads_to(self, number: Int, reached: Int) -> Bool {
-  0 <= number < @targets.size
-    and @targets[number] is some(new_id)
-    and @sources[new_id.number] is some(old_id)
-    and old_id.number == reached
+// Whether this is how `before` became `after`, by nothing but moving items around.
+pub spec fn Renumbering.is_reordering<From, To, T: Exact>(self, before: [T], after: [T]) -> Bool {
+  @carries(before, after) and @has_no_gaps() and @keeps_everything()
 }
 
 // Whether each choice is an item that chose itself.
@@ -210,18 +252,17 @@ internal spec fn are_final<Tag>(choices: [Id<Tag>]) -> Bool {
   }
 }
 
-pub spec fn Renumbering.removes_nothing(self) -> Bool {
-  every target in @targets { target is not none }
-}
-
-// Whether this is how `before` became `after`, by nothing but moving items around.
-pub spec fn Renumbering.is_reordering<From, To, T: Exact>(self, before: [T], after: [T]) -> Bool {
-  @carries(before, after) and @has_no_gaps() and @merges_nothing() and @removes_nothing()
-}
-
 // Whether these are all the ids of a table of their number, each of them once.
 internal spec fn is_order<Tag>(ids: [Id<Tag>]) -> Bool {
   every later, id in ids {
     id.number < ids.size and every earlier in 0..later { ids[earlier] != id }
+  }
+}
+
+spec fn are_rising<Tag>(targets: [Id<Tag>?]) -> Bool {
+  every later in 0..targets.size {
+    every earlier in 0..later {
+      if targets[earlier] is some(a) and targets[later] is some(b) { a.number < b.number }
+    }
   }
 }

@@ -102,10 +102,9 @@ pub fn Vector.remove(edit self, ids: [Id<Tag>]) -> Renumbering<Tag, Tag> fails R
   @keep_flagged(is_kept)
 }
 
-fn Vector.keep_flagged(edit self, is_kept: [Bool]) -> Renumbering<Tag, Tag> {
+fn Vector.keep_flagged(edit self, take is_kept: List<Bool>) -> Renumbering<Tag, Tag> {
   proved require is_kept.size == @items.size
-  claim result.is_removal(old @items, @items)
-  claim every number, flag in is_kept { (result.targets[number] is not none) == flag }
+  claim result.is_removal(old @items, @items) and result.is_kept == old is_kept
 
   renumbering = renumberings.keeping<Tag>(is_kept)
   @move_items(renumbering)
@@ -119,8 +118,8 @@ pub fn Vector.deduplicate<Tag, T: Owned + Key + Copy>(edit self) -> Renumbering<
     result.targets[number] is some(id) and @items[id.number] == item
   }
 
-  claim every later in 0..@items.size {
-    every earlier in 0..later { @items[earlier] != @items[later] }
+  claim every number, item in old @items {
+    result.is_kept[number] == not (old @items)[..number].has(item)
   }
 
   @deduplicate_by(item => item)
@@ -189,7 +188,7 @@ pub fn Vector.merge_duplicates<Tag, T: Owned, E>(
 fn Vector.merge_chosen(edit self, choices: [Id<Tag>]) -> Renumbering<Tag, Tag> {
   proved require choices.size == @items.size and renumberings.are_final(choices)
   claim result.carries(old @items, @items) and result.has_no_gaps() and result.keeps_order()
-  claim every number, choice in choices { result.leads_to(number, choice.number) }
+  claim result.follows(choices)
 
   renumbering = renumberings.merging(choices)
   @move_items(renumbering)
@@ -236,7 +235,7 @@ pub fn Vector.reorder(edit self, order: [Id<Tag>]) -> Renumbering<Tag, Tag> fail
   claim succeeds == (order.size == old @items.size and renumberings.is_order(order))
   claim if fails { identical(@items, old @items) } else { result.is_reordering(old @items, @items) }
   claim if succeeds {
-    every number, id in order { result.sources[number] == some(id) }
+    every number, id in order { result.moves(id.number, number) }
   }
 
   if order.size != @size() { fail :wrong_size(@size(), order.size) }
@@ -262,7 +261,7 @@ pub fn Vector.reorder(edit self, order: [Id<Tag>]) -> Renumbering<Tag, Tag> fail
 fn Vector.put_in_order(edit self, order: [Id<Tag>]) -> Renumbering<Tag, Tag> {
   proved require order.size == @items.size and renumberings.is_order(order)
   claim result.is_reordering(old @items, @items)
-  claim every number, id in order { result.sources[number] == some(id) }
+  claim every number, id in order { result.moves(id.number, number) }
 
   renumbering = renumberings.ordering(order)
   @move_items(renumbering)
@@ -271,43 +270,60 @@ fn Vector.put_in_order(edit self, order: [Id<Tag>]) -> Renumbering<Tag, Tag> {
 
 // Makes the same change to this table that produced the renumbering in a parallel one.
 pub fn Vector.renumber(edit self, renumbering: Renumbering<Tag, Tag>) fails Refusal {
-  claim fails == (old @items.size != renumbering.old_size())
+  claim succeeds == (old @items.size == renumbering.old_size() and renumbering.has_no_gaps())
   claim if fails { identical(@items, old @items) } else { renumbering.carries(old @items, @items) }
 
   if @size() != renumbering.old_size() { fail :wrong_size(renumbering.old_size(), @size()) }
+  gaps = renumbering.new_size() - renumbering.is_kept.count(kept => kept)
+  if gaps != 0 { fail :unfilled(gaps) }
   @move_items(renumbering)
 }
 
 // Every change of numbers comes through here, so a table can't disagree with its renumbering.
 fn Vector.move_items(edit self, renumbering: Renumbering<Tag, Tag>) {
-  proved require @items.size == renumbering.old_size()
+  proved require @items.size == renumbering.old_size() and renumbering.has_no_gaps()
   claim renumbering.carries(old @items, @items)
 
-  // An item can't be moved out of a list's middle, but it can be taken out of an optional there.
-  spec before = @items
-  var waiting = as_optionals(@items.take())
-  @items.reserve(renumbering.new_size())
-  for done, source in renumbering.sources {
-    invariant @items.size == done and waiting.size == before.size
-    invariant every number, slot in waiting {
-      if slot is some(item) { identical(item, before[number]) }
-    }
-
-    invariant every number in 0..done {
-      renumbering.sources[number] is some(id) and identical(@items[number], before[id.number])
-    }
-
-    old_id = source else panic("every new id has a source")
-    @items.push(waiting[old_id.number].take() else panic("no two new ids have the same source"))
-  }
+  @items = unwrapped(scattered(@items.take(), renumbering))
 }
 
-fn as_optionals<T: Owned>(take items: List<T>) -> List<T?> {
-  claim result.size == old items.size
-  claim every number, item in old items { identical(result[number], some(item)) }
+// Puts each item that's kept at its new position. The positions are optional only because they're
+// filled out of order.
+fn scattered<Tag, T: Owned>(take items: List<T>, renumbering: Renumbering<Tag, Tag>) -> List<T?> {
+  proved require items.size == renumbering.old_size() and renumbering.has_no_gaps()
+  claim result.size == renumbering.new_size() and every slot in result { slot is not none }
+  claim every number, target in renumbering.targets {
+    if renumbering.is_kept[number] and target is some(id) {
+      identical(result[id.number], some((old items)[number]))
+    }
+  }
 
-  var optionals = List<T?>()
-  optionals.reserve(items.size)
-  for item in take items { optionals.push(item) }
-  optionals
+  var slots = List<T?>.filled_by(renumbering.new_size(), _ => none)
+  for done, item in take items {
+    invariant slots.size == renumbering.new_size()
+    invariant slots.count(slot => slot is none)
+      == slots.size - renumbering.is_kept[..done].count(kept => kept)
+    invariant every number, target in renumbering.targets {
+      if renumbering.is_kept[number] and target is some(id) {
+        identical(slots[id.number], if number < done { some((old items)[number]) } else { none })
+      }
+    }
+
+    if renumbering.is_kept[done] and renumbering.targets[done] is some(id) {
+      slots[id.number] = item
+    }
+  }
+
+  slots
+}
+
+fn unwrapped<T: Owned>(take slots: List<T?>) -> List<T> {
+  proved require every slot in slots { slot is not none }
+  claim result.size == old slots.size
+  claim every number, slot in old slots { identical(some(result[number]), slot) }
+
+  var items = List<T>()
+  items.reserve(slots.size)
+  for slot in take slots { items.push(slot else panic("every slot was filled")) }
+  items
 }

@@ -1,4 +1,4 @@
-import typedvec { Id, Refusal, Renumbering, Vector }
+import typedvec { Refusal, Renumbering, Vector }
 import ./helpers { Word, ids_of, shown, words_of }
 
 test "three changes reach a parallel table in one step" {
@@ -14,7 +14,7 @@ test "three changes reach a parallel table in one step" {
 test "a composition remembers which duplicate was chosen, though it wasn't the first" {
   var words = words_of("ash ash")
   turn = words.reorder(ids_of([1, 0]))
-  expect turn.then(words.deduplicate()).source(Id(0)) == Id<Word>(1)
+  expect shown(turn.then(words.deduplicate()).inverse()) == "1"
 }
 
 test "removing a chosen duplicate removes the ids that were merged into it" {

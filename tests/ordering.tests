@@ -9,6 +9,13 @@ test "sorting says where each id went, and a parallel table follows" {
   expect shown(renumbering) == "2 0 3 1"
 }
 
+test "the inverse of a sort undoes it" {
+  var words = words_of("oak ash yew elm")
+  renumbering = words.sort()
+  words.renumber(renumbering.inverse())
+  expect words.items == ["oak", "ash", "yew", "elm"]
+}
+
 test "ties keep their order" {
   var words = words_of("cedar oak birch ash")
   expect shown(words.sort_by(word => word.size)) == "2 0 3 1"
@@ -24,7 +31,8 @@ test "a key can be a borrowed part of the item" {
 test "a comparison that makes no sense still loses nothing" {
   var numbers = Vector<Word, Int>.of(List.filled_by(100, number => number))
   renumbering = numbers.sort_with((a, b) => (a + b) % 3 == 0)
-  for id in numbers.ids() { expect renumbering.source(id)?.number == numbers.at(id) }
+  back = renumbering.inverse()
+  for id in numbers.ids() { expect back.apply(id)?.number == numbers.at(id) }
   expect Set.of(numbers.items).size == 100
 }
 

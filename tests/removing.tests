@@ -6,7 +6,7 @@ test "removal says where each id went, and where each item came from" {
   renumbering = words.remove(ids_of([2, 0, 2]))
   expect words.items == ["elm", "yew"] and shown(renumbering) == "- 0 - 1"
   expect renumbering.removed() == ids_of([0, 2])
-  expect renumbering.source(Id(1)) == Id<Word>(3)
+  expect shown(renumbering.inverse()) == "1 3"
   expect renumbering.old_size() == 4 and renumbering.new_size() == 2
 }
 
@@ -29,7 +29,7 @@ test "an id that the table never had is refused, and isn't reported removed" {
   expect words.items == ["ash", "elm"]
   renumbering = words.remove(ids_of([0]))
   expect renumbering.apply(Id(2)) fails Refusal.unknown_id(2, 2)
-  expect renumbering.source(Id(1)) fails Refusal.unknown_id(1, 1)
+  expect renumbering.inverse().apply(Id(1)) fails Refusal.unknown_id(1, 1)
 }
 
 data Unsure {}
@@ -52,6 +52,13 @@ test "a parallel table follows, and can't follow twice" {
   expect heights.items == [35, 40]
   expect heights.renumber(renumbering) fails Refusal.wrong_size(3, 2)
   expect heights.items == [35, 40]
+}
+
+test "removed items can't be brought back from nothing" {
+  var words = words_of("ash elm oak")
+  renumbering = words.remove(ids_of([0, 1]))
+  expect words.renumber(renumbering.inverse()) fails Refusal.unfilled(2)
+  expect words.items == ["oak"]
 }
 
 unique type Ticket { seat: Int }
