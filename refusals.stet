@@ -11,6 +11,8 @@ pub type Refusal =
   | repeated_id(number: Size)
   // A renumbering has new ids that no old item goes to, so the table would have gaps.
   | unfilled(count: Int)
+  // A renumbering that should only have appended a table also changes it in some other way.
+  | not_an_append
 
 Refusal is Shown {
   fn text(self) -> Text {
@@ -20,6 +22,7 @@ Refusal is Shown {
       :chosen_not_kept(number) => "#{number} was chosen as a duplicate, but isn't kept itself"
       :repeated_id(number) => "#{number} comes twice in the new order"
       :unfilled(count) => "the renumbering leaves {count.with_noun("place", "places")} with no item"
+      :not_an_append => "the renumbering does more than append a table"
     }
   }
 }

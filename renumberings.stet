@@ -25,13 +25,19 @@ Renumbering is Equal
 
 // Leaves each id of a table of this size as it is. It's the start for a chain of `then` calls.
 pub fn Renumbering.identity(size: Size) -> Renumbering<From, To> {
-  claim result.old_size() == size and result.new_size() == size
-  claim every number in 0..size { result.moves(number, number) }
+  claim result.shifts(size, 0)
+
+  shifting(size, 0)
+}
+
+// Sends `size` ids, in order, to just after the `offset` items that a table already has.
+internal fn shifting<From, To>(size: Size, offset: Size) -> Renumbering<From, To> {
+  claim result.shifts(size, offset)
 
   Renumbering {
-    targets: List.filled_by(size, number => some(Id<To>(number))),
+    targets: List.filled_by(size, number => some(Id<To>(offset + number))),
     is_kept: List.filled(size, true),
-    target_count: size,
+    target_count: offset + size,
   }
 }
 
@@ -151,6 +157,18 @@ pub fn Renumbering.then<From, To, Last>(
   }
 }
 
+// Accounts for items that were pushed or appended after this change, and took the table to `size`.
+// The result can be composed with the table's next renumbering.
+pub fn Renumbering.grown_to(take self, size: Size) -> Renumbering<From, To> fails Refusal {
+  claim fails == (size < (old self).new_size())
+  claim if succeeds {
+    result.targets == old @targets and result.is_kept == old @is_kept and result.new_size() == size
+  }
+
+  if size < @new_size() { fail :wrong_size(@new_size(), size) }
+  Renumbering { ..self, target_count: size }
+}
+
 // Maps each new id back to the old id of the item that's there, which is the chosen one of any
 // duplicates. The inverse of a sort puts a table back as it was.
 pub fn Renumbering.inverse(self) -> Renumbering<To, From> {
@@ -191,6 +209,13 @@ pub spec fn Renumbering.moves(self, old_number: Int, new_number: Int) -> Bool {
     and @is_kept[old_number]
     and @targets[old_number] is some(id)
     and id.number == new_number
+}
+
+// Whether this keeps `size` items in order, and puts them last, after `offset` others.
+pub spec fn Renumbering.shifts(self, size: Int, offset: Int) -> Bool {
+  @targets.size == size
+    and @target_count == offset + size
+    and every number in 0..size { @moves(number, offset + number) }
 }
 
 // Whether each item of `before` that's kept is at its new id in `after`.

@@ -268,6 +268,42 @@ fn Vector.put_in_order(edit self, order: [Id<Tag>]) -> Renumbering<Tag, Tag> {
   renumbering
 }
 
+// Moves another table's items to the end of this one, and returns where that table's ids went. This
+// table's own ids stay as they are. The other table may have a different tag.
+pub fn Vector.append<Tag, T: Owned, Other>(
+  edit self,
+  take other: Vector<Other, T>,
+) -> Renumbering<Other, Tag> {
+  claim identical(@items, old @items + old other.items)
+  claim result.shifts(old other.items.size, old @items.size)
+
+  renumbering = renumberings.shifting<Other, Tag>(other.size(), @size())
+  @items.append(other.into_list())
+  renumbering
+}
+
+// Repeats an `append` on two parallel tables. It's refused unless their rows would go just where
+// the renumbering says. Like any argument that's taken, `other` isn't handed back on a refusal.
+pub fn Vector.append_parallel<Tag, T: Owned, Other>(
+  edit self,
+  take other: Vector<Other, T>,
+  renumbering: Renumbering<Other, Tag>,
+) fails Refusal {
+  claim succeeds == renumbering.shifts(old other.items.size, old @items.size)
+  claim identical(@items, if succeeds { old @items + old other.items } else { old @items })
+
+  if other.size() != renumbering.old_size() {
+    fail :wrong_size(renumbering.old_size(), other.size())
+  }
+
+  if @size() + other.size() != renumbering.new_size() {
+    fail :wrong_size(renumbering.new_size(), @size() + other.size())
+  }
+
+  if renumbering != renumberings.shifting<Other, Tag>(other.size(), @size()) { fail :not_an_append }
+  @items.append(other.into_list())
+}
+
 // Makes the same change to this table that produced the renumbering in a parallel one.
 pub fn Vector.renumber(edit self, renumbering: Renumbering<Tag, Tag>) fails Refusal {
   claim succeeds == (old @items.size == renumbering.old_size() and renumbering.has_no_gaps())
@@ -277,6 +313,23 @@ pub fn Vector.renumber(edit self, renumbering: Renumbering<Tag, Tag>) fails Refu
   gaps = renumbering.new_size() - renumbering.is_kept.count(kept => kept)
   if gaps != 0 { fail :unfilled(gaps) }
   @move_items(renumbering)
+}
+
+// Returns a renumbered copy, with `filler` at each new id that none of this table's items goes to.
+// It suits a parallel table that only one side of an append has.
+pub fn Vector.renumbered<Tag, T: Owned + Copy, To>(
+  self,
+  renumbering: Renumbering<Tag, To>,
+  filler: T,
+) -> Vector<To, T> fails Refusal {
+  claim fails == (@items.size != renumbering.old_size())
+  claim if succeeds { renumbering.carries(@items, result.items) }
+
+  if @size() != renumbering.old_size() { fail :wrong_size(renumbering.old_size(), @size()) }
+  Vector {
+    items: renumbering.inverse().targets
+      .map(source => if source is some(id) { @at(id) } else { filler }),
+  }
 }
 
 // Every change of numbers comes through here, so a table can't disagree with its renumbering.

@@ -34,3 +34,7 @@ only_first_compiles '_ = vertices.at(vertex)' '_ = vertices.at(face)'
 only_first_compiles '_ = vertices.get(vertex)' '_ = vertices.get(0)'
 only_first_compiles '_ = vertex == vertex' '_ = vertex == face' not-comparable
 only_first_compiles '_ = faces.slice(faces.ids())' '_ = faces.slice(vertices.ids())'
+only_first_compiles '_ = faces.remove([face]).apply(face)' '_ = faces.remove([face]).apply(vertex)'
+only_first_compiles 'r = faces.sort(); faces.renumber(r)' 'r = vertices.sort(); faces.renumber(r)'
+only_first_compiles '_ = faces.sort().then(faces.sort())' '_ = faces.sort().then(vertices.sort())'
+only_first_compiles '_ = faces.append(vertices).apply(vertex)' '_ = faces.append(vertices).apply(face)'

@@ -1,0 +1,57 @@
+import typedvec { Id, Refusal, Vector }
+import ./helpers { Word, ids_of, shown, words_of }
+
+data Loan {}
+
+test "appending turns the other table's ids into this one's" {
+  var words = words_of("ash elm"), loans = Vector<Loan, Text>.of(["teak"])
+  ebony = loans.push("ebony")
+  renumbering = words.append(loans)
+  expect words.items == ["ash", "elm", "teak", "ebony"] and shown(renumbering) == "2 3"
+  expect words.at(try renumbering.apply(ebony)) == "ebony"
+}
+
+test "either table can be empty" {
+  var words = words_of("")
+  expect shown(words.append(words_of("ash"))) == "0"
+  renumbering = words.append(words_of(""))
+  expect renumbering.old_size() == 0 and renumbering.new_size() == 1
+}
+
+test "parallel tables are appended only if their rows would line up" {
+  var words = words_of("ash elm")
+  var heights = Vector<Word, Int>.of([1, 2])
+  var short = Vector<Word, Int>.of([1])
+  renumbering = words.append(words_of("yew oak"))
+  expect heights.append_parallel(Vector<Word, Int>.of([3]), renumbering) fails Refusal.wrong_size(
+    2,
+    1,
+  )
+  expect short.append_parallel(Vector<Word, Int>.of([3, 4]), renumbering) fails Refusal.wrong_size(
+    4,
+    3,
+  )
+  sorted = renumbering.then(words.sort())
+  expect heights.append_parallel(Vector<Word, Int>.of([3, 4]), sorted) fails Refusal.not_an_append
+  heights.append_parallel(Vector<Word, Int>.of([3, 4]), renumbering)
+  expect heights.items == [1, 2, 3, 4] and short.items == [1]
+}
+
+test "a table that only one side has needs a filler" {
+  var words = words_of("ash elm"), heights = Vector<Word, Int>.of([3, 4])
+  renumbering = words.append(words_of("elm oak")).then(words.deduplicate())
+  expect heights.renumber(renumbering) fails Refusal.unfilled(2)
+  expect heights.renumbered(renumbering, 0).items == [0, 0, 4]
+  expect words.renumbered(renumbering, "") fails Refusal.wrong_size(2, 3)
+}
+
+test "a renumbering from before the table grew can be composed with one from after" {
+  var words = words_of("oak elm yew")
+  removal = words.remove(ids_of([1]))
+  words.push("ash")
+  _ = words.append(words_of("fir"))
+  sort = words.sort()
+  expect removal.then(sort) fails Refusal.wrong_size(2, 4)
+  expect shown(removal.grown_to(4).then(sort)) == "2 - 3"
+  expect removal.grown_to(1) fails Refusal.wrong_size(2, 1)
+}
