@@ -13,6 +13,8 @@ pub type Refusal =
   | unfilled(count: Int)
   // A renumbering that should only have appended a table also changes it in some other way.
   | not_an_append
+  // The references at these positions in a list are to items that were removed.
+  | dangling(positions: List<Int>)
 
 Refusal is Shown {
   fn text(self) -> Text {
@@ -23,6 +25,7 @@ Refusal is Shown {
       :repeated_id(number) => "#{number} comes twice in the new order"
       :unfilled(count) => "the renumbering leaves {count.with_noun("place", "places")} with no item"
       :not_an_append => "the renumbering does more than append a table"
+      :dangling(positions) => "{positions.size.with_noun("reference", "references")} would dangle"
     }
   }
 }

@@ -116,10 +116,38 @@ pub fn Renumbering.apply(self, id: Id<From>) -> Id<To>? fails Refusal {
   @targets[id.number]
 }
 
+// Returns the new id for each reference, with none in the place of one that dangles.
+pub fn Renumbering.apply_to_ids(self, ids: [Id<From>]) -> List<Id<To>?> fails Refusal {
+  claim succeeds == @knows(ids)
+  claim if succeeds { result == ids.map(id => @targets[id.number]) }
+
+  ids.map(id => @apply(id))
+}
+
+// Returns the positions in the list of the references whose items were removed, in order.
+pub fn Renumbering.find_dangling(self, ids: [Id<From>]) -> List<Int> fails Refusal {
+  claim succeeds == @knows(ids)
+  claim if succeeds { result == @dangling(ids) }
+
+  var positions = List<Int>()
+  for position, id in ids {
+    invariant @knows(ids[..position])
+    invariant positions == range_list(0, position).filter(at => @is_removed(ids[at]))
+
+    if @apply(id) is none { positions.push(position) }
+  }
+
+  positions
+}
+
 // Lists the old ids whose items were removed, in order.
 pub fn Renumbering.removed(self) -> List<Id<From>> {
+  claim every id: Id<From> { result.has(id) == @is_removed(id) }
+
   var removed = List<Id<From>>()
   for number, target in @targets {
+    invariant every id: Id<From> { removed.has(id) == (id.number < number and @is_removed(id)) }
+
     if target is none { removed.push(Id(number)) }
   }
 
@@ -209,6 +237,20 @@ pub spec fn Renumbering.moves(self, old_number: Int, new_number: Int) -> Bool {
     and @is_kept[old_number]
     and @targets[old_number] is some(id)
     and id.number == new_number
+}
+
+// Whether each of these ids was in the table before the change.
+pub spec fn Renumbering.knows(self, ids: [Id<From>]) -> Bool {
+  every id in ids { id.number < @targets.size }
+}
+
+pub spec fn Renumbering.is_removed(self, id: Id<From>) -> Bool {
+  id.number < @targets.size and @targets[id.number] is none
+}
+
+// The positions of the references to items that were removed.
+pub spec fn Renumbering.dangling(self, ids: [Id<From>]) -> List<Int> {
+  range_list(0, ids.size).filter(at => 0 <= at < ids.size and @is_removed(ids[at]))
 }
 
 // Whether this keeps `size` items in order, and puts them last, after `offset` others.

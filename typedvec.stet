@@ -8,6 +8,8 @@ import ./refusals
 import ./renumberings
 import ./vectors
 
+part references
+
 pub type Renumbering<From, To> = renumberings.Renumbering<From, To>
 
 pub type Id<Tag> = ids.Id<Tag>

@@ -102,6 +102,42 @@ pub fn Vector.remove(edit self, ids: [Id<Tag>]) -> Renumbering<Tag, Tag> fails R
   @keep_flagged(is_kept)
 }
 
+// Replaces each item with what `change` returns, and removes those for which it returns none. Use
+// it for rows that hold references, with `try renumbering.apply(id)` to drop a row if one dangles.
+pub fn Vector.rewrite<Tag, T: Owned, E>(
+  edit self,
+  change: fn(T) -> T? fails E,
+) -> Renumbering<Tag, Tag> fails E {
+  claim if fails { identical(@items, old @items) }
+
+  @replace_or_remove(@items.map(change))
+}
+
+fn Vector.replace_or_remove(edit self, take changes: List<T?>) -> Renumbering<Tag, Tag> {
+  proved require changes.size == @items.size
+  claim result.old_size() == old @items.size and result.new_size() == @items.size
+  claim result.has_no_gaps() and result.merges_nothing() and result.keeps_order()
+  claim every number, change in old changes {
+    if result.targets[number] is some(id) {
+      identical(some(@items[id.number]), change)
+    } else {
+      change is none
+    }
+  }
+
+  is_kept = changes.map(change => change is not none)
+  for done, change in take changes {
+    invariant @items.size == is_kept.size
+    invariant every number in 0..done {
+      if is_kept[number] { identical(some(@items[number]), (old changes)[number]) }
+    }
+
+    if take change is some(item) { @items[done] = item }
+  }
+
+  @keep_flagged(is_kept)
+}
+
 fn Vector.keep_flagged(edit self, take is_kept: List<Bool>) -> Renumbering<Tag, Tag> {
   proved require is_kept.size == @items.size
   claim result.is_removal(old @items, @items) and result.is_kept == old is_kept

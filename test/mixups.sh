@@ -38,3 +38,4 @@ only_first_compiles '_ = faces.remove([face]).apply(face)' '_ = faces.remove([fa
 only_first_compiles 'r = faces.sort(); faces.renumber(r)' 'r = vertices.sort(); faces.renumber(r)'
 only_first_compiles '_ = faces.sort().then(faces.sort())' '_ = faces.sort().then(vertices.sort())'
 only_first_compiles '_ = faces.append(vertices).apply(vertex)' '_ = faces.append(vertices).apply(face)'
+only_first_compiles '_ = faces.sort().find_dangling([face])' '_ = faces.sort().find_dangling([vertex])'

@@ -1,0 +1,80 @@
+// Renumbers lists of references in place. These aren't methods, since they only suit a renumbering
+// whose old and new ids have the same tag.
+part of typedvec
+
+// Renumbers references in place. If any would dangle, it fails with their positions instead.
+pub fn renumber_ids<Tag>(edit ids: [Id<Tag>], renumbering: Renumbering<Tag, Tag>) fails Refusal {
+  claim succeeds
+    == (renumbering.knows(old ids) and every id in old ids { not renumbering.is_removed(id) })
+  claim if fails {
+    ids == old ids
+  } else {
+    every position, id in old ids { some(ids[position]) == renumbering.targets[id.number] }
+  }
+
+  positions = renumbering.find_dangling(ids)
+  if not positions.is_empty() { fail :dangling(positions) }
+  for edit id in ids {
+    id = renumbering.targets[id.number] else panic("no reference dangles")
+  }
+}
+
+// Renumbers references in place, drops those that dangle, and returns the positions that they had.
+pub fn renumber_or_drop<Tag>(
+  edit ids: List<Id<Tag>>,
+  renumbering: Renumbering<Tag, Tag>,
+) -> List<Int> fails Refusal {
+  claim succeeds == renumbering.knows(old ids)
+  claim if fails {
+    ids == old ids
+  } else {
+    result == renumbering.dangling(old ids)
+      and ids == (old ids).filter_map(id => renumbering.targets[id.number])
+  }
+
+  positions = renumbering.find_dangling(ids)
+  ids = ids.filter_map(id => renumbering.targets[id.number])
+  positions
+}
+
+// Renumbers optional references in place, sets those that dangle to none, and returns their
+// positions. One that was none already isn't reported.
+pub fn renumber_or_clear<Tag>(
+  edit links: [Id<Tag>?],
+  renumbering: Renumbering<Tag, Tag>,
+) -> List<Int> fails Refusal {
+  claim succeeds == every link in old links {
+    if link is some(id) { id.number < renumbering.old_size() }
+  }
+
+  claim if fails {
+    links == old links
+  } else {
+    every position, link in old links {
+      links[position] == if link is some(id) { renumbering.targets[id.number] } else { none }
+    }
+  }
+
+  claim if succeeds {
+    result == range_list(0, links.size)
+      .filter(at => (old links)[at] is some(id) and renumbering.is_removed(id))
+  }
+
+  var positions = List<Int>()
+  for position, link in links {
+    invariant every earlier in links[..position] {
+      if earlier is some(id) { id.number < renumbering.old_size() }
+    }
+
+    invariant positions
+      == range_list(0, position).filter(at => links[at] is some(id) and renumbering.is_removed(id))
+
+    if link is some(id) and renumbering.apply(id) is none { positions.push(position) }
+  }
+
+  for edit link in links {
+    if link is some(id) { link = renumbering.targets[id.number] }
+  }
+
+  positions
+}
