@@ -1,6 +1,7 @@
 // A value that says where each of a table's items went.
-import ./ids { Id }
+import ./ids { Id, Range }
 import ./refusals { Refusal }
+import ./survivors { Survivors, are_maximal, numbers_in }
 
 // Maps the ids of a table before a change, which are tagged From, to its ids afterward. It stores
 // nothing for each new id, so appending a small table to a large one is cheap.
@@ -140,6 +141,39 @@ pub fn Renumbering.find_dangling(self, ids: [Id<From>]) -> List<Int> fails Refus
   positions
 }
 
+// Returns what's left of a range. It's whole only if that's still contiguous and in order.
+pub fn Renumbering.apply_to_range(self, range: Range<From>) -> Survivors<To> fails Refusal {
+  claim fails == (range.end.number > @old_size())
+  claim if succeeds {
+    result.are(@surviving(range_list(range.start.number, range.end.number)))
+  }
+
+  @apply_to_pieces([range])
+}
+
+// Does the same for a range that's already in pieces, and joins any that have come together again.
+pub fn Renumbering.apply_to_pieces(self, pieces: [Range<From>]) -> Survivors<To> fails Refusal {
+  claim fails == any piece in pieces { piece.end.number > @old_size() }
+  claim if succeeds { result.are(@surviving(numbers_in(pieces))) }
+
+  var moved = List<Range<To>>()
+  for done, piece in pieces {
+    invariant every earlier in pieces[..done] { earlier.end.number <= @old_size() }
+    invariant are_maximal(moved) and numbers_in(moved) == @surviving(numbers_in(pieces[..done]))
+
+    if piece.end.number > @old_size() { fail :unknown_id(piece.end.number - 1, @old_size()) }
+    for number in piece.start.number..piece.end.number {
+      invariant are_maximal(moved)
+      invariant numbers_in(moved)
+        == @surviving(numbers_in(pieces[..done]) + range_list(piece.start.number, number))
+
+      if @targets[number] is some(id) { survivors.add_id(edit moved, id) }
+    }
+  }
+
+  survivors.of_pieces(moved)
+}
+
 // Lists the old ids whose items were removed, in order.
 pub fn Renumbering.removed(self) -> List<Id<From>> {
   claim every id: Id<From> { result.has(id) == @is_removed(id) }
@@ -251,6 +285,17 @@ pub spec fn Renumbering.is_removed(self, id: Id<From>) -> Bool {
 // The positions of the references to items that were removed.
 pub spec fn Renumbering.dangling(self, ids: [Id<From>]) -> List<Int> {
   range_list(0, ids.size).filter(at => 0 <= at < ids.size and @is_removed(ids[at]))
+}
+
+// The new numbers for these old ones, in the same order, without those that were removed.
+pub spec fn Renumbering.surviving(self, numbers: [Int]) -> [Int] {
+  last = numbers.last() else return []
+  earlier = @surviving(numbers[..numbers.size - 1])
+  if 0 <= last < @targets.size and @targets[last] is some(id) {
+    earlier + [id.number]
+  } else {
+    earlier
+  }
 }
 
 // Whether this keeps `size` items in order, and puts them last, after `offset` others.

@@ -6,6 +6,7 @@ pub module
 import ./ids
 import ./refusals
 import ./renumberings
+import ./survivors
 import ./vectors
 
 part references
@@ -15,4 +16,5 @@ pub type Renumbering<From, To> = renumberings.Renumbering<From, To>
 pub type Id<Tag> = ids.Id<Tag>
 pub type Range<Tag> = ids.Range<Tag>
 pub type Refusal = refusals.Refusal
+pub type Survivors<Tag> = survivors.Survivors<Tag>
 pub type Vector<Tag, T> = vectors.Vector<Tag, T>

@@ -39,3 +39,5 @@ only_first_compiles 'r = faces.sort(); faces.renumber(r)' 'r = vertices.sort(); 
 only_first_compiles '_ = faces.sort().then(faces.sort())' '_ = faces.sort().then(vertices.sort())'
 only_first_compiles '_ = faces.append(vertices).apply(vertex)' '_ = faces.append(vertices).apply(face)'
 only_first_compiles '_ = faces.sort().find_dangling([face])' '_ = faces.sort().find_dangling([vertex])'
+only_first_compiles '_ = faces.sort().apply_to_range(faces.ids())' \
+  '_ = faces.sort().apply_to_range(vertices.ids())'
