@@ -263,6 +263,24 @@ pub fn Renumbering.inverse(self) -> Renumbering<To, From> {
   Renumbering { targets: sources, is_kept, target_count: @old_size() }
 }
 
+// Whether the items that are kept only close up, as they do after a removal or a deduplication.
+internal fn Renumbering.is_compaction(self) -> Bool {
+  claim if result { @compacts() }
+
+  var count = 0
+  for done, kept in @is_kept {
+    invariant count == @kept_before(done)
+    invariant every number in 0..done {
+      if @is_kept[number] { @moves(number, @kept_before(number)) }
+    }
+
+    if kept & (@targets[done]?.number != count) { return false }
+    count += Int(kept)
+  }
+
+  true
+}
+
 // The claims are written in terms of these definitions, which are never compiled.
 
 // Whether the item with this old number is the one that has this new number.
@@ -334,6 +352,18 @@ pub spec fn Renumbering.keeps_order(self) -> Bool {
         @targets[earlier] is some(a) and @targets[later] is some(b) and a.number < b.number
       }
     }
+  }
+}
+
+internal spec fn Renumbering.kept_before(self, end: Int) -> Int {
+  require 0 <= end <= @is_kept.size
+
+  @is_kept[..end].count(kept => kept)
+}
+
+internal spec fn Renumbering.compacts(self) -> Bool {
+  every number, kept in @is_kept {
+    if kept { @moves(number, @kept_before(number)) }
   }
 }
 

@@ -373,7 +373,35 @@ fn Vector.move_items(edit self, renumbering: Renumbering<Tag, Tag>) {
   proved require @items.size == renumbering.old_size() and renumbering.has_no_gaps()
   claim renumbering.carries(old @items, @items)
 
-  @items = unwrapped(scattered(@items.take(), renumbering))
+  if renumbering.is_compaction() {
+    compact(edit @items, renumbering)
+  } else {
+    @items = unwrapped(scattered(@items.take(), renumbering))
+  }
+}
+
+// Closes up the items that are kept, in place, which takes no more memory.
+fn compact<Tag, T: Owned>(edit items: List<T>, renumbering: Renumbering<Tag, Tag>) {
+  proved require items.size == renumbering.old_size()
+  proved require renumbering.has_no_gaps() and renumbering.compacts()
+  claim renumbering.carries(old items, items)
+
+  var count = 0
+  for done, kept in renumbering.is_kept {
+    invariant items.size == old items.size and count == renumbering.kept_before(done)
+    invariant every number in done..items.size { identical(items[number], (old items)[number]) }
+    invariant every number in 0..done {
+      if renumbering.is_kept[number] and renumbering.targets[number] is some(id) {
+        id.number < count and identical(items[id.number], (old items)[number])
+      }
+    }
+
+    // Swapping every time, and only counting what's kept, saves a branch that's hard to predict.
+    items.swap(count, done)
+    count += Int(kept)
+  }
+
+  items.truncate(count)
 }
 
 // Puts each item that's kept at its new position. The positions are optional only because they're
