@@ -235,6 +235,7 @@ pub fn Renumbering.grown_to(take self, size: Size) -> Renumbering<From, To> fail
 // duplicates. The inverse of a sort puts a table back as it was.
 pub fn Renumbering.inverse(self) -> Renumbering<To, From> {
   claim result.old_size() == @new_size() and result.new_size() == @old_size()
+  claim @has_no_gaps() == every source in result.targets { source is not none }
   claim every number, target in @targets {
     if @is_kept[number] and target is some(id) { result.moves(id.number, number) }
   }
@@ -246,6 +247,7 @@ pub fn Renumbering.inverse(self) -> Renumbering<To, From> {
   var sources = List<Id<From>?>.filled(@target_count, none)
   for done, target in @targets {
     invariant sources.size == @target_count
+    invariant sources.count(source => source is none) == @target_count - @kept_before(done)
     invariant every number, source in sources {
       if source is some(id) { id.number < done and @moves(id.number, number) }
     }
@@ -307,6 +309,8 @@ pub spec fn Renumbering.dangling(self, ids: [Id<From>]) -> List<Int> {
 
 // The new numbers for these old ones, in the same order, without those that were removed.
 pub spec fn Renumbering.surviving(self, numbers: [Int]) -> [Int] {
+  claim every number in result { 0 <= number < @target_count }
+
   last = numbers.last() else return []
   earlier = @surviving(numbers[..numbers.size - 1])
   if 0 <= last < @targets.size and @targets[last] is some(id) {

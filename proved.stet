@@ -1,0 +1,238 @@
+// The package's laws, each stated on a function that makes the real calls. This file is only here
+// for its proofs, and the package's users can't import it.
+import ./ids { Id, Range }
+import ./renumberings { Renumbering }
+import ./survivors { Survivors, are_maximal, numbers_in }
+import ./vectors { Vector }
+
+pub data A {}
+pub data B {}
+pub data C {}
+
+// An id reaches the same item as before, or its chosen duplicate, or is reported removed. The
+// callers' closures here look their answers up in a list, so they stand for any closure that only
+// reads, and each fails on a short list.
+
+pub data NoAnswer {}
+
+fn answer<T: Copy>(answers: [T], id: Id<A>) -> T { answers.get(id.number) else fail NoAnswer {} }
+
+pub fn retain_keeps_items(edit table: Vector<A, Int>, flags: [Bool], id: Id<A>) -> Id<A>? {
+  require table.has(id)
+  claim fails == (flags.size < old table.items.size)
+  claim if fails {
+    table.items == old table.items
+  } else {
+    if result is some(new_id) {
+      flags[id.number] and table.get(new_id) == some((old table).at(id))
+    } else {
+      not flags[id.number]
+    }
+  }
+
+  table.retain((each_id, _) => answer(flags, each_id)).apply(id)
+}
+
+pub fn merge_reaches_the_choice(edit table: Vector<A, Int>, choices: [Id<A>], id: Id<A>) -> Id<A>? {
+  require table.has(id), choices.size <= table.size()
+  claim succeeds == (choices.size == old table.items.size and renumberings.are_final(choices))
+  claim if fails {
+    table.items == old table.items
+  } else {
+    result is some(new_id) and table.get(new_id) == some((old table).at(choices[id.number]))
+  }
+
+  table.merge_duplicates((each_id, _) => answer(choices, each_id)).apply(id)
+}
+
+pub fn deduplicate_keeps_keys(edit table: Vector<A, (Int, Int)>, id: Id<A>) -> Id<A>? {
+  require table.has(id)
+  claim succeeds
+    and result is some(new_id)
+    and table.get(new_id) == (old table.items).first_where(item => item.0 == (old table).at(id).0)
+
+  table.deduplicate_by(item => item.0).apply(id)
+}
+
+pub fn sorts_keep_items(edit table: Vector<A, (Int, Int)>, id: Id<A>) -> Id<A>? {
+  require table.has(id)
+  claim succeeds and result is some(new_id) and table.get(new_id) == some((old table).at(id))
+
+  by_key = table.sort_by(item => item.0)
+  by_key.then(table.sort_with((a, b) => a.1 > b.1)).apply(id)
+}
+
+pub fn failing_keys_change_nothing(edit table: Vector<A, Id<A>>, keys: [Int], way: Int) {
+  claim if fails { table.items == old table.items }
+
+  _ = match way {
+    0 => table.deduplicate_by(item => answer(keys, item))
+    1 => table.sort_by(item => answer(keys, item))
+    else => table.sort_with((a, b) => answer(keys, a) < answer(keys, b))
+  }
+}
+
+// Each row here is a reference to another table, which has been renumbered.
+pub fn rewrite_drops_what_dangles(
+  edit rows: Vector<A, Id<B>>,
+  other: Renumbering<B, B>,
+  id: Id<A>,
+) -> Id<A>? {
+  require rows.has(id)
+  claim succeeds == other.knows(old rows.items)
+  claim if fails {
+    rows.items == old rows.items
+  } else {
+    other.targets[(old rows).at(id).number]
+      == if result is some(new_id) { some(rows.at(new_id)) } else { none }
+  }
+
+  rows.rewrite(row => other.apply(row)).apply(id)
+}
+
+pub fn append_keeps_items(edit table: Vector<A, Int>, other: Vector<B, Int>, id: Id<B>) -> Id<A>? {
+  require other.has(id)
+  claim succeeds and result is some(new_id) and table.get(new_id) == some(other.at(id))
+  claim (old table.items).is_prefix_of(table.items)
+
+  table.append(other).apply(id)
+}
+
+// Applying two renumberings in turn equals applying their composition.
+
+pub fn ids_compose(first: Renumbering<A, B>, second: Renumbering<B, C>, id: Id<A>) -> Bool {
+  require first.new_size() == second.old_size(), id.number < first.old_size()
+  claim succeeds and result
+
+  in_turn = if first.apply(id) is some(between) { second.apply(between) } else { none }
+  in_turn == first.then(second).apply(id)
+}
+
+pub fn tables_compose(
+  first: Renumbering<A, B>,
+  second: Renumbering<B, C>,
+  table: Vector<A, Int>,
+  filler: Int,
+) -> Bool {
+  require first.new_size() == second.old_size(), table.size() == first.old_size()
+  claim succeeds and result
+
+  in_turn = table.renumbered(first, filler).renumbered(second, filler)
+  in_turn.items == table.renumbered(first.then(second), filler).items
+}
+
+pub fn tables_compose_in_place(
+  first: Renumbering<A, A>,
+  second: Renumbering<A, A>,
+  table: Vector<A, Int>,
+) -> Bool {
+  require first.new_size() == second.old_size(), table.size() == first.old_size()
+  claim if first.has_no_gaps() and second.has_no_gaps() { succeeds and result }
+
+  var in_turn = copy table, at_once = copy table
+  in_turn.renumber(first)
+  in_turn.renumber(second)
+  both = first.then(second)
+
+  // The inverses name the row that each place is filled from.
+  first_back = first.inverse()
+  second_back = second.inverse()
+  both_back = both.inverse()
+  prove every number in 0..both.new_size() {
+    second_back.targets[number] is some(between)
+      and first_back.targets[between.number] is some(source)
+      and both.moves(source.number, number)
+      and both_back.targets[number] == some(source)
+      and in_turn.items[number] == table.at(source)
+  }
+
+  at_once.renumber(both)
+  in_turn.items == at_once.items
+}
+
+pub fn ranges_compose(
+  first: Renumbering<A, B>,
+  second: Renumbering<B, C>,
+  range: Range<A>,
+) -> Bool {
+  require first.new_size() == second.old_size(), range.end.number <= first.old_size()
+  claim succeeds and result
+
+  both = first.then(second)
+  pieces = first.apply_to_range(range).ranges()
+  spec numbers = range_list(range.start.number, range.end.number)
+  prove are_maximal(pieces) and numbers_in(pieces) == first.surviving(numbers)
+  proof pieces_end_in_bounds(pieces, second.old_size())
+  in_turn = second.apply_to_pieces(pieces)
+  at_once = both.apply_to_range(range)
+  proof survivors_compose(first, second, both, numbers)
+  proof survivors_are_unique(in_turn, at_once, both.surviving(numbers))
+  in_turn == at_once
+}
+
+proof fn pieces_end_in_bounds<Tag>(pieces: [Range<Tag>], size: Int) {
+  require are_maximal(pieces), every number in numbers_in(pieces) { number < size }
+  claim every piece in pieces { piece.end.number <= size }
+
+  if pieces.last() is some(last) {
+    earlier = pieces[..pieces.size - 1]
+    prove numbers_in(pieces)[numbers_in(pieces).size - 1] == last.end.number - 1
+    prove every at, number in numbers_in(earlier) { numbers_in(pieces)[at] == number }
+    pieces_end_in_bounds(earlier, size)
+  }
+}
+
+proof fn survivors_compose(
+  first: Renumbering<A, B>,
+  second: Renumbering<B, C>,
+  both: Renumbering<A, C>,
+  numbers: [Int],
+) {
+  require first.new_size() == second.old_size(), both.old_size() == first.old_size()
+  require every number, target in first.targets {
+    both.targets[number] == if target is some(id) { second.targets[id.number] } else { none }
+  }
+
+  claim second.surviving(first.surviving(numbers)) == both.surviving(numbers)
+
+  if numbers.size > 0 {
+    survivors_compose(first, second, both, numbers[..numbers.size - 1])
+  }
+}
+
+proof fn survivors_are_unique(a: Survivors<C>, b: Survivors<C>, numbers: [Int]) {
+  require a.are(numbers), b.are(numbers)
+  claim a == b
+
+  if a is :pieces(ours) and b is :pieces(theirs) { pieces_are_unique(ours, theirs) }
+}
+
+// There's only one way to cut a list of ids into the fewest ranges.
+proof fn pieces_are_unique<Tag>(a: [Range<Tag>], b: [Range<Tag>]) {
+  require are_maximal(a), are_maximal(b), numbers_in(a) == numbers_in(b)
+  claim a == b
+
+  if a.size > 0 and b.size > 0 {
+    last_piece_is_longest(a, b)
+    last_piece_is_longest(b, a)
+    prove a[a.size - 1] == b[b.size - 1]
+    prove numbers_in(a[..a.size - 1]) == numbers_in(a)[..numbers_in(a[..a.size - 1]).size]
+    pieces_are_unique(a[..a.size - 1], b[..b.size - 1])
+  }
+}
+
+proof fn last_piece_is_longest<Tag>(a: [Range<Tag>], b: [Range<Tag>]) {
+  require a.size > 0, b.size > 0, are_maximal(a), are_maximal(b), numbers_in(a) == numbers_in(b)
+  claim a[a.size - 1].end == b[b.size - 1].end
+  claim a[a.size - 1].start.number <= b[b.size - 1].start.number
+
+  numbers = numbers_in(a)
+  prove numbers[numbers.size - 1] == a[a.size - 1].end.number - 1
+  prove numbers[numbers.size - 1] == b[b.size - 1].end.number - 1
+  at = numbers_in(a[..a.size - 1]).size
+  if b[b.size - 1].start.number < a[a.size - 1].start.number {
+    prove at > 0 and a.size > 1
+    prove numbers[at - 1] == a[a.size - 1].start.number - 1
+    prove numbers[at - 1] == a[a.size - 2].end.number - 1
+  }
+}
