@@ -6,14 +6,16 @@ part of typedvec
 pub fn renumber_ids<Tag>(edit ids: [Id<Tag>], renumbering: Renumbering<Tag, Tag>) fails Refusal {
   claim succeeds
     == (renumbering.knows(old ids) and every id in old ids { not renumbering.is_removed(id) })
+  claim if fails Refusal.dangling(positions) { positions == renumbering.dangling(old ids) }
+  claim if renumbering.knows(old ids) and fails { fails Refusal.dangling(_) }
   claim if fails {
     ids == old ids
   } else {
     every position, id in old ids { some(ids[position]) == renumbering.targets[id.number] }
   }
 
-  positions = renumbering.find_dangling(ids)
-  if not positions.is_empty() { fail :dangling(positions) }
+  dangling = renumbering.find_dangling(ids)
+  if not dangling.is_empty() { fail :dangling(dangling) }
   for edit id in ids {
     id = renumbering.targets[id.number] else panic("no reference dangles")
   }
