@@ -3,7 +3,7 @@
 set -e
 mkdir -p tmp
 program=tmp/mixup.stet
-trap 'rm -f $program $program.log' EXIT
+trap 'rm -f $program $program.log $program.out' EXIT
 
 compiles() {
   cat > $program <<END
@@ -20,7 +20,7 @@ fn main() {
   $1
 }
 END
-  stet check $program > $program.log 2>&1
+  stet build $program --dev -o $program.out > $program.log 2>&1
 }
 
 # The third argument is the error to expect, if it isn't a type mismatch.
