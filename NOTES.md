@@ -18,3 +18,12 @@
    pieces, which hold all of its survivors, in their old order, and nothing else.
 6. I'm told of every reference that now dangles, and of no other.
 7. A call that's refused changes nothing.
+
+## Other rules
+- An id past the end of the old table is refused. It's never reported as removed.
+- A reference to a merged item doesn't dangle, unless the chosen duplicate is removed later.
+- After a merge, a parallel table keeps the row of the chosen duplicate, and drops the others.
+- `merge_duplicates` refuses a chain of choices, where a chosen item chose another.
+- A range that was empty and one that lost all of its items are both `:empty`, with no position.
+- `append_parallel` takes the other table even if it's refused. Only the receiver is unchanged.
+- `sort` and `sort_by` put a NaN last.

@@ -1,4 +1,105 @@
 # typedvec
 
-Vectors whose indexes carry a type tag, with bulk removal, reordering and merging that return a
-renumbering to apply to everything that refers to them.
+A Stet package for tables that point into each other by number, as in a mesh or a compiler. Each
+table's indexes carry a type tag, so mixing them up doesn't compile. Removing, deduplicating,
+sorting or appending returns a *renumbering*, which says where every old index went. You compose
+renumberings, and apply them to whatever refers to the table.
+
+Add it to your project with `stet add PATH/TO/THIS/FOLDER local/typedvec`.
+
+```stet
+import local/typedvec { Vector }
+
+data City {}  // The tag. Tables that share it are parallel, and take an Id<City>.
+
+fn main() {
+  var names = Vector<City, Text>.new()
+  oslo = names.push("Oslo")
+  troy = names.push("Troy")
+  lima = names.push("Lima")
+  oslo_again = names.push("Oslo")
+  var heights = Vector<City, Int>.of([23, 30, 154, 25])
+  var route = [oslo, troy, lima, oslo_again].list()
+
+  removed = names.remove([troy])
+  merged = names.deduplicate()
+  sorted = names.sort()
+  renumbering = removed.then(merged).then(sorted)
+
+  heights.renumber(renumbering)
+  dropped = typedvec.renumber_or_drop(edit route, renumbering)
+
+  Console.print(route.map(city => "{names.at(city)} at {heights.at(city)} m").join(", "))
+  Console.print("The stops at {dropped} were dangling.")
+}
+```
+```text
+Oslo at 23 m, Lima at 154 m, Oslo at 23 m
+The stops at [1] were dangling.
+```
+
+[demo/main.stet](demo/main.stet) is a larger example, which joins, cuts and sorts a mesh. Build it
+with `stet build demo/main.stet -o tmp/demo`.
+
+## The calls
+
+A `Vector<Tag, T>` is reached by an `Id<Tag>` or a `Range<Tag>`. It has `new`, `of`, `push`,
+`push_all`, `at`, `get`, `slice`, `has`, `size`, `ids`, `map` and `items`. `table.id(n)` checks a
+number from outside, and `for id in range` goes through a range.
+
+| To change a table | What the renumbering says |
+|-|-|
+| `remove(ids)`, `retain(keep)` | Some ids are removed, and the rest close up. |
+| `rewrite(change)` | The same, for rows that are replaced or removed, as rows of references are. |
+| `deduplicate()`, `deduplicate_by(key)` | Each id goes to the first equal item in the whole table. |
+| `merge_duplicates(choose)` | Each id goes to the duplicate that you choose for it. |
+| `sort()`, `sort_by(key)`, `sort_with(before)` | The ids follow a stable sort. |
+| `reorder(ids)` | The ids follow the order that you list. |
+| `append(other)` | The other table's ids, of any tag, become ids of this one. |
+
+| To apply a renumbering `r` to | Call |
+|-|-|
+| An id | `r.apply(id)`, which is none if its item was removed |
+| A list of ids | `r.apply_to_ids(ids)`, or `r.find_dangling(ids)` for the positions that dangle |
+| A list of ids, in place | `typedvec.renumber_ids(edit ids, r)`, which fails if any would dangle. `renumber_or_drop` drops those, `renumber_or_clear` sets optional ones to none, and both return their positions. |
+| A range | `r.apply_to_range(range)`, which is `:whole(range)`, `:pieces(ranges)` or `:empty` |
+| A range that's in pieces | `r.apply_to_pieces(ranges)`, which joins those that meet again |
+| A parallel table | `table.renumber(r)`, or after an append `table.append_parallel(other, r)` |
+| A parallel table that would have gaps | `table.renumbered(r, filler)`, which returns a copy |
+| Another renumbering | `r.then(next)`, or `r.grown_to(size).then(next)` if the table grew in between |
+
+`r.removed()` lists the ids that were removed, `r.inverse()` maps new ids back to old ones, and
+`Renumbering<Tag, Tag>.identity(size)` changes nothing.
+
+A call fails with a `Refusal` if an id is past the end, or sizes don't match. A tag tells tables
+apart, but not one table before and after a change. So apply each renumbering exactly once to each
+reference, since an old id that's still in range reaches some other item.
+
+Apart from the sorts, a call takes time in proportion to the table, list or range that it goes
+through, and `append` only goes through what it adds. On 20 million Ints, a removal takes about
+0.1 s, and a deduplication or a sort of what's left takes 1 to 2 s.
+
+## What's proved
+
+- After a removal, a deduplication, a merge, a sort or an append, an id reaches the same item as
+  before, or its chosen duplicate. It's reported removed exactly if you removed it.
+- Applying two renumberings in turn equals applying their composition, for ids, ranges and tables.
+- `renumber` and `renumbered` put each row that's kept at its new id, so parallel tables line up.
+- A range comes back whole exactly if it has survivors and they're contiguous and in order.
+  Otherwise its pieces hold just its survivors, in their old order, and none could be joined to
+  the next.
+- The positions that are reported as dangling are exactly those of references to removed items.
+- A call that fails leaves the table or the list that it would have edited as it was.
+
+The code is generic, and the proofs are checked for items that are Ints, pairs of Ints or ids, and
+for the closures in [proved.stet](proved.stet). They cover calls that return.
+
+## What's only tested or checked at run time
+
+- That mixing up tags doesn't compile is tested by test/mixups.sh.
+- That `sort_by` and `sort_with` give the right order, and that the sorts are stable, is tested.
+- Items of other types, such as texts, floats and values that can't be copied, are tested.
+- All of the bulk changes are tested in generated chains against a plain model, apart from `retain`,
+  `deduplicate_by` and `sort_by`, which have examples. test/large.stet tries a million rows.
+- `at` and `slice` panic past the end of the table, as a List's index does. So does making an id
+  from a negative number, or a range that ends before it starts.
