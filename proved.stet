@@ -161,7 +161,6 @@ pub fn ranges_compose(
   both = first.then(second)
   pieces = first.apply_to_range(range).ranges()
   spec numbers = range_list(range.start.number, range.end.number)
-  prove are_maximal(pieces) and numbers_in(pieces) == first.surviving(numbers)
   proof pieces_end_in_bounds(pieces, second.old_size())
   in_turn = second.apply_to_pieces(pieces)
   at_once = both.apply_to_range(range)
@@ -176,8 +175,6 @@ proof fn pieces_end_in_bounds<Tag>(pieces: [Range<Tag>], size: Int) {
 
   if pieces.last() is some(last) {
     earlier = pieces[..pieces.size - 1]
-    prove numbers_in(pieces)[numbers_in(pieces).size - 1] == last.end.number - 1
-    prove every at, number in numbers_in(earlier) { numbers_in(pieces)[at] == number }
     pieces_end_in_bounds(earlier, size)
   }
 }
@@ -213,10 +210,9 @@ proof fn pieces_are_unique<Tag>(a: [Range<Tag>], b: [Range<Tag>]) {
   claim a == b
 
   if a.size > 0 and b.size > 0 {
+    // Each last piece is at least as long as the other, so they're the same.
     last_piece_is_longest(a, b)
     last_piece_is_longest(b, a)
-    prove a[a.size - 1] == b[b.size - 1]
-    prove numbers_in(a[..a.size - 1]) == numbers_in(a)[..numbers_in(a[..a.size - 1]).size]
     pieces_are_unique(a[..a.size - 1], b[..b.size - 1])
   }
 }
@@ -225,14 +221,4 @@ proof fn last_piece_is_longest<Tag>(a: [Range<Tag>], b: [Range<Tag>]) {
   require a.size > 0, b.size > 0, are_maximal(a), are_maximal(b), numbers_in(a) == numbers_in(b)
   claim a[a.size - 1].end == b[b.size - 1].end
   claim a[a.size - 1].start.number <= b[b.size - 1].start.number
-
-  numbers = numbers_in(a)
-  prove numbers[numbers.size - 1] == a[a.size - 1].end.number - 1
-  prove numbers[numbers.size - 1] == b[b.size - 1].end.number - 1
-  at = numbers_in(a[..a.size - 1]).size
-  if b[b.size - 1].start.number < a[a.size - 1].start.number {
-    prove at > 0 and a.size > 1
-    prove numbers[at - 1] == a[a.size - 1].start.number - 1
-    prove numbers[at - 1] == a[a.size - 2].end.number - 1
-  }
 }

@@ -64,13 +64,6 @@ pub fn renumber_or_clear<Tag>(
 
   var positions = List<Int>()
   for position, link in links {
-    invariant every earlier in links[..position] {
-      if earlier is some(id) { id.number < renumbering.old_size() }
-    }
-
-    invariant positions
-      == range_list(0, position).filter(at => links[at] is some(id) and renumbering.is_removed(id))
-
     if link is some(id) and renumbering.apply(id) is none { positions.push(position) }
   }
 

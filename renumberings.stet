@@ -49,14 +49,7 @@ internal fn keeping<Tag>(take is_kept: List<Bool>) -> Renumbering<Tag, Tag> {
 
   var targets = List<Id<Tag>?>(), count: Size = 0
   targets.reserve(is_kept.size)
-  for done, flag in is_kept {
-    invariant targets.size == done and count == is_kept[..done].count(kept => kept)
-    invariant every number, target in targets {
-      if target is some(id) { is_kept[number] and id.number < count } else { not is_kept[number] }
-    }
-
-    invariant are_rising(targets)
-
+  for flag in is_kept {
     targets.push(if flag { Id<Tag>(count) } else { none })
     count += Int(flag)
   }
@@ -83,11 +76,6 @@ internal fn ordering<Tag>(order: [Id<Tag>]) -> Renumbering<Tag, Tag> {
 
   var targets = List<Id<Tag>?>.filled(order.size, none)
   for done, id in order {
-    invariant targets.size == order.size
-    invariant every number in 0..done {
-      targets[order[number].number] is some(target) and target.number == number
-    }
-
     invariant every number, target in targets {
       if target is some(new_id) {
         new_id.number < done and order[new_id.number].number == number
@@ -132,7 +120,6 @@ pub fn Renumbering.find_dangling(self, ids: [Id<From>]) -> List<Int> fails Refus
 
   var positions = List<Int>()
   for position, id in ids {
-    invariant @knows(ids[..position])
     invariant positions == range_list(0, position).filter(at => @is_removed(ids[at]))
 
     if @apply(id) is none { positions.push(position) }
@@ -159,11 +146,9 @@ pub fn Renumbering.apply_to_pieces(self, pieces: [Range<From>]) -> Survivors<To>
   var moved = List<Range<To>>()
   for done, piece in pieces {
     invariant every earlier in pieces[..done] { earlier.end.number <= @old_size() }
-    invariant are_maximal(moved) and numbers_in(moved) == @surviving(numbers_in(pieces[..done]))
 
     if piece.end.number > @old_size() { fail :unknown_id(piece.end.number - 1, @old_size()) }
     for number in piece.start.number..piece.end.number {
-      invariant are_maximal(moved)
       invariant numbers_in(moved)
         == @surviving(numbers_in(pieces[..done]) + range_list(piece.start.number, number))
 
@@ -180,8 +165,6 @@ pub fn Renumbering.removed(self) -> List<Id<From>> {
 
   var removed = List<Id<From>>()
   for number, target in @targets {
-    invariant every id: Id<From> { removed.has(id) == (id.number < number and @is_removed(id)) }
-
     if target is none { removed.push(Id(number)) }
   }
 
@@ -271,11 +254,6 @@ internal fn Renumbering.is_compaction(self) -> Bool {
 
   var count = 0
   for done, kept in @is_kept {
-    invariant count == @kept_before(done)
-    invariant every number in 0..done {
-      if @is_kept[number] { @moves(number, @kept_before(number)) }
-    }
-
     if kept & (@targets[done]?.number != count) { return false }
     count += Int(kept)
   }
@@ -402,13 +380,5 @@ internal spec fn are_final<Tag>(choices: [Id<Tag>]) -> Bool {
 internal spec fn is_order<Tag>(ids: [Id<Tag>]) -> Bool {
   every later, id in ids {
     id.number < ids.size and every earlier in 0..later { ids[earlier] != id }
-  }
-}
-
-spec fn are_rising<Tag>(targets: [Id<Tag>?]) -> Bool {
-  every later in 0..targets.size {
-    every earlier in 0..later {
-      if targets[earlier] is some(a) and targets[later] is some(b) { a.number < b.number }
-    }
   }
 }

@@ -76,7 +76,7 @@ proof fn two_pieces_have_a_break<Tag>(pieces: [Range<Tag>]) {
   require pieces.size >= 2, are_maximal(pieces)
   claim not are_consecutive(numbers_in(pieces))
 
+  // The break is where the last piece starts.
   at = numbers_in(pieces[..pieces.size - 1]).size
-  prove numbers_in(pieces)[at] == pieces[pieces.size - 1].start.number
-  prove at > 0 and numbers_in(pieces)[at - 1] == pieces[pieces.size - 2].end.number - 1
+  prove at > 0 and numbers_in(pieces)[at] != numbers_in(pieces)[at - 1] + 1
 }

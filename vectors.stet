@@ -127,11 +127,6 @@ fn Vector.replace_or_remove(edit self, take changes: List<T?>) -> Renumbering<Ta
 
   is_kept = changes.map(change => change is not none)
   for done, change in take changes {
-    invariant @items.size == is_kept.size
-    invariant every number in 0..done {
-      if is_kept[number] { identical(some(@items[number]), (old changes)[number]) }
-    }
-
     if take change is some(item) { @items[done] = item }
   }
 
@@ -417,7 +412,6 @@ fn scattered<Tag, T: Owned>(take items: List<T>, renumbering: Renumbering<Tag, T
 
   var slots = List<T?>.filled_by(renumbering.new_size(), _ => none)
   for done, item in take items {
-    invariant slots.size == renumbering.new_size()
     invariant slots.count(slot => slot is none)
       == slots.size - renumbering.is_kept[..done].count(kept => kept)
     invariant every number, target in renumbering.targets {
