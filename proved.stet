@@ -98,6 +98,30 @@ pub fn append_keeps_items(edit table: Vector<A, Int>, other: Vector<B, Int>, id:
   table.append(other).apply(id)
 }
 
+// Each sort puts the items in order, and keeps ties as they were. A row here is its rank and
+// something else, since ranks can stand for any valid order.
+
+pub fn sort_is_stable(edit table: Vector<A, Int>) -> Renumbering<A, A> {
+  claim result.is_reordering(old table.items, table.items)
+  claim result.sorts_stably(old table.items)
+
+  table.sort()
+}
+
+pub fn sort_by_is_stable(edit table: Vector<A, (Int, Int)>) -> Renumbering<A, A> {
+  claim result.is_reordering(old table.items, table.items)
+  claim result.sorts_stably((old table.items).map(row => row.0))
+
+  table.sort_by(row => row.0)
+}
+
+pub fn sort_with_is_stable(edit table: Vector<A, (Int, Int)>) -> Renumbering<A, A> {
+  claim result.is_reordering(old table.items, table.items)
+  claim result.sorts_stably((old table.items).map(row => row.0))
+
+  table.sort_with((a, b) => a.0 < b.0)
+}
+
 // Applying two renumberings in turn equals applying their composition.
 
 pub fn ids_compose(first: Renumbering<A, B>, second: Renumbering<B, C>, id: Id<A>) -> Bool {

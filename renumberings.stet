@@ -369,6 +369,25 @@ pub spec fn Renumbering.is_reordering<From, To, T: Exact>(self, before: [T], aft
   @carries(before, after) and @has_no_gaps() and @keeps_everything()
 }
 
+// Whether both of these old numbers have a new id, and the first one's is the lower.
+pub spec fn Renumbering.puts_before(self, first: Int, second: Int) -> Bool {
+  0 <= first < @targets.size
+    and 0 <= second < @targets.size
+    and @targets[first] is some(a)
+    and @targets[second] is some(b)
+    and a.number < b.number
+}
+
+// Whether an item gets ahead of an earlier one just if its key is less, so that ties keep their
+// order. The keys are listed by old id.
+pub spec fn Renumbering.sorts_stably(self, keys: [Int]) -> Bool {
+  every later in 0..keys.size {
+    every earlier in 0..later {
+      @puts_before(later, earlier) == (keys[later] < keys[earlier])
+    }
+  }
+}
+
 // Whether each choice is an item that chose itself.
 internal spec fn are_final<Tag>(choices: [Id<Tag>]) -> Bool {
   every choice in choices {

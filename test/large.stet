@@ -40,6 +40,23 @@ fn check_references(first: Vector<Row, Int>, last: Vector<Row, Int>, all: Renumb
   verify("the pieces", through_pieces == first.items.filter(value => value % 3 != 0))
 }
 
+// With only three values, each row ties with about a third of the others.
+fn check_ties(first: Vector<Row, Int>) {
+  ranks = first.map(value => value % 3)
+  var expected = copy ranks, plain = copy ranks, by_key = copy first, by_comparison = copy first
+  stable =
+    expected.reorder([0, 1, 2].flat_map(rank => ranks.ids().filter(id => ranks.at(id) == rank)))
+  verify("sort's ties", stable == timed("sort, with ties", () => plain.sort()))
+  verify(
+    "sort_by's ties",
+    stable == timed("sort_by, with ties", () => by_key.sort_by(value => value % 3)),
+  )
+  verify(
+    "sort_with's ties",
+    stable == timed("sort_with, with ties", () => by_comparison.sort_with((a, b) => a % 3 < b % 3)),
+  )
+}
+
 fn main() {
   size = match Env.args() {
     [] => 1_000_000
@@ -66,6 +83,7 @@ fn main() {
   )
   verify("the parallel table", parallel.items.map(row => row[2]) == table.items)
   check_references(first, table, all)
+  check_ties(first)
 
   back = timed("inverse", () => sort.inverse())
   order = sort.apply_to_ids(back.apply_to_ids(table.ids().list()).filter_map(id => id))

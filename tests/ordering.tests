@@ -1,4 +1,5 @@
-import typedvec { Refusal, Vector }
+import random
+import typedvec { Refusal, Renumbering, Vector }
 import ./helpers { Word, ids_of, shown, words_of }
 
 test "sorting says where each id went, and a parallel table follows" {
@@ -21,6 +22,63 @@ test "ties keep their order" {
   expect shown(words.sort_by(word => word.size)) == "2 0 3 1"
   expect shown(words.sort_with((a, b) => a.size > b.size)) == "2 3 0 1"
   expect words.items == ["cedar", "birch", "oak", "ash"]
+}
+
+// std picks its way of sorting by the type of the key, its cost and whether it can fail.
+type Sort = ints | texts | floats | by_int | by_text | by_pair | by_failing_key | by_comparison
+
+const rank_count = 5
+
+data NoRank {}
+
+// The two zeros tie although they differ, and the last rank is a NaN.
+fn float_for(rank: Int, is_negative: Bool) -> F64 {
+  [-1.0, if is_negative { -0.0 } else { 0.0 }, 1.0, F64.infinity(), 0.0 / 0.0][rank]
+}
+
+fn sorting(take ranks: Vector<Word, Int>, sort: Sort) -> Renumbering<Word, Word> {
+  match sort {
+    :ints => ranks.sort()
+    :texts => {
+      var texts = ranks.map(rank => "rank {rank}")
+      texts.sort()
+    }
+    :floats => {
+      var floats = Vector<Word, F64>.new()
+      for at, rank in ranks.items { floats.push(float_for(rank, at % 2 == 1)) }
+      floats.sort()
+    }
+    :by_int => ranks.sort_by(rank => rank)
+    :by_text => ranks.sort_by(rank => "rank {rank}")
+    :by_pair => ranks.sort_by(rank => (rank / 2, rank % 2))
+    :by_failing_key => ranks.sort_by(rank => u8.of(rank) else fail NoRank {})
+    :by_comparison => ranks.sort_with((a, b) => a < b)
+  }
+}
+
+test "ties keep their order in every sort, of small and large tables" {
+  var rng = random.new(1)
+  size = each(0, 1, 2, 20, 21, 101, 1000, 5000)
+  ranks = Vector<Word, Int>.of(List.filled_by(size, _ => rng.below(rank_count)))
+  rank_by_rank = List
+    .filled_by(rank_count, rank => rank)
+    .flat_map(rank => ranks.ids().filter(id => ranks.at(id) == rank))
+  expect sorting(ranks, each(Sort.all)).apply_to_ids(rank_by_rank)
+    == ranks.ids().map(id => some(id))
+}
+
+test "ties keep their order in a table that's already sorted, or sorted backward" {
+  is_backward = each(false, true)
+  ranks = Vector<Word, Int>.of(List.filled_by(500, at => if is_backward {
+    4 - at / 100
+  } else {
+    at / 100
+  }))
+
+  renumbering = sorting(ranks, each(Sort.all))
+  for id in ranks.ids() {
+    expect renumbering.apply(id)?.number == ranks.at(id) * 100 + id.number % 100
+  }
 }
 
 test "a key can be a borrowed part of the item" {
