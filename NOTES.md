@@ -17,7 +17,8 @@
 5. A range stays a range only if its survivors remain contiguous and in order. Otherwise I get it in
    pieces, which hold all of its survivors, in their old order, and nothing else.
 6. I'm told of every reference that now dangles, and of no other.
-7. A call that's refused changes nothing.
+7. A call that's refused changes nothing. I still have every table and list that I gave it, as it
+   was.
 
 ## Other rules
 - An id past the end of the old table is refused. It's never reported as removed.
@@ -25,5 +26,4 @@
 - After a merge, a parallel table keeps the row of the chosen duplicate, and drops the others.
 - `merge_duplicates` refuses a chain of choices, where a chosen item chose another.
 - A range that was empty and one that lost all of its items are both `:empty`, with no position.
-- `append_parallel` takes the other table even if it's refused. Only the receiver is unchanged.
 - `sort` and `sort_by` put a NaN last.

@@ -64,7 +64,7 @@ number from outside, and `for id in range` goes through a range.
 | A list of ids, in place | `typedvec.renumber_ids(edit ids, r)`, which fails if any would dangle. `renumber_or_drop` drops those, `renumber_or_clear` sets optional ones to none, and both return their positions. |
 | A range | `r.apply_to_range(range)`, which is `:whole(range)`, `:pieces(ranges)` or `:empty` |
 | A range that's in pieces | `r.apply_to_pieces(ranges)`, which joins those that meet again |
-| A parallel table | `table.renumber(r)`, or after an append `table.append_parallel(other, r)` |
+| A parallel table | `table.renumber(r)`, or after an append `table.append_parallel(edit other, r)`, which leaves `other` empty |
 | A parallel table that would have gaps | `table.renumbered(r, filler)`, which returns a copy |
 | Another renumbering | `r.then(next)`, or `r.grown_to(size).then(next)` if the table grew in between |
 
@@ -89,7 +89,8 @@ through, and `append` only goes through what it adds. On 20 million Ints, a remo
   Otherwise its pieces hold just its survivors, in their old order, and none could be joined to
   the next.
 - The positions that are reported as dangling are exactly those of references to removed items.
-- A call that fails leaves the table or the list that it would have edited as it was.
+- A call that fails leaves each table or list that it would have edited as it was. For
+  `append_parallel`, that's both tables.
 
 The code is generic, and the proofs are checked for items that are Ints, pairs of Ints or ids, and
 for the closures in [proved.stet](proved.stet). They cover calls that return.

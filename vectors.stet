@@ -314,14 +314,15 @@ pub fn Vector.append<Tag, T: Owned, Other>(
 }
 
 // Repeats an `append` on two parallel tables. It's refused unless their rows would go just where
-// the renumbering says. Like any argument that's taken, `other` isn't handed back on a refusal.
+// the renumbering says. It leaves `other` empty, or on a refusal leaves both tables as they were.
 pub fn Vector.append_parallel<Tag, T: Owned, Other>(
   edit self,
-  take other: Vector<Other, T>,
+  edit other: Vector<Other, T>,
   renumbering: Renumbering<Other, Tag>,
 ) fails Refusal {
   claim succeeds == renumbering.shifts(old other.items.size, old @items.size)
   claim identical(@items, if succeeds { old @items + old other.items } else { old @items })
+  claim if succeeds { other.items.size == 0 } else { identical(other.items, old other.items) }
 
   if other.size() != renumbering.old_size() {
     fail :wrong_size(renumbering.old_size(), other.size())
@@ -332,7 +333,7 @@ pub fn Vector.append_parallel<Tag, T: Owned, Other>(
   }
 
   if renumbering != renumberings.shifting<Other, Tag>(other.size(), @size()) { fail :not_an_append }
-  @items.append(other.into_list())
+  @items.append(other.items.take())
 }
 
 // Makes the same change to this table that produced the renumbering in a parallel one.

@@ -54,7 +54,7 @@ fn Mesh.follow_faces(edit self, moved: Renumbering<Face, Face>) {
 
 fn Mesh.append(edit self, take other: Mesh) {
   vertices = @points.append(other.points)
-  @colors.append_parallel(other.colors, vertices)
+  @colors.append_parallel(edit other.colors, vertices)
   followed = other.follow_vertices(vertices)
   appended = @faces.append(other.faces)
   other.follow_faces(followed.then(appended))

@@ -22,19 +22,27 @@ test "parallel tables are appended only if their rows would line up" {
   var words = words_of("ash elm")
   var heights = Vector<Word, Int>.of([1, 2])
   var short = Vector<Word, Int>.of([1])
+  var more = Vector<Word, Int>.of([3, 4]), too_few = Vector<Word, Int>.of([3])
   renumbering = words.append(words_of("yew oak"))
-  expect heights.append_parallel(Vector<Word, Int>.of([3]), renumbering) fails Refusal.wrong_size(
-    2,
-    1,
-  )
-  expect short.append_parallel(Vector<Word, Int>.of([3, 4]), renumbering) fails Refusal.wrong_size(
-    4,
-    3,
-  )
+  expect heights.append_parallel(edit too_few, renumbering) fails Refusal.wrong_size(2, 1)
+  expect short.append_parallel(edit more, renumbering) fails Refusal.wrong_size(4, 3)
   sorted = renumbering.then(words.sort())
-  expect heights.append_parallel(Vector<Word, Int>.of([3, 4]), sorted) fails Refusal.not_an_append
-  heights.append_parallel(Vector<Word, Int>.of([3, 4]), renumbering)
-  expect heights.items == [1, 2, 3, 4] and short.items == [1]
+  expect heights.append_parallel(edit more, sorted) fails Refusal.not_an_append
+  expect too_few.items == [3] and more.items == [3, 4]
+  heights.append_parallel(edit more, renumbering)
+  expect heights.items == [1, 2, 3, 4] and short.items == [1] and more.is_empty()
+}
+
+unique type Ticket { seat: Int }
+
+test "rows that can't be copied outlive a refusal, so the call can be tried again" {
+  var words = words_of("ash")
+  var tickets = Vector<Word, Ticket>.new(), more = Vector<Word, Ticket>.of([Ticket { seat: 2 }])
+  renumbering = words.append(words_of("elm"))
+  expect tickets.append_parallel(edit more, renumbering) fails Refusal.wrong_size(2, 1)
+  tickets.push(Ticket { seat: 1 })
+  tickets.append_parallel(edit more, renumbering)
+  expect tickets.items.map(ticket => ticket.seat) == [1, 2] and more.is_empty()
 }
 
 test "a table that only one side has needs a filler" {
@@ -54,4 +62,5 @@ test "a renumbering from before the table grew can be composed with one from aft
   expect removal.then(sort) fails Refusal.wrong_size(2, 4)
   expect shown(removal.grown_to(4).then(sort)) == "2 - 3"
   expect removal.grown_to(1) fails Refusal.wrong_size(2, 1)
+  expect shown(removal) == "0 - 1" and removal.new_size() == 2
 }
