@@ -22,6 +22,8 @@
 
 ## Other rules
 - An id past the end of the old table is refused. It's never reported as removed.
+- A refusal names the first fault in a list. For a range that ends past the table, it names the id
+  just before the range's end, even if the range is empty.
 - A reference to a merged item doesn't dangle, unless the chosen duplicate is removed later.
 - After a merge, a parallel table keeps the row of the chosen duplicate, and drops the others.
 - `merge_duplicates` refuses a chain of choices, where a chosen item chose another.

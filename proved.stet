@@ -1,6 +1,7 @@
 // The package's laws, each stated on a function that makes the real calls. This file is only here
 // for its proofs, and the package's users can't import it.
 import ./ids { Id, Range }
+import ./refusals { Refusal, is_first_unknown }
 import ./renumberings { Renumbering }
 import ./survivors { Survivors, are_maximal, numbers_in }
 import ./vectors { Vector }
@@ -40,6 +41,17 @@ pub fn merge_reaches_the_choice(edit table: Vector<A, Int>, choices: [Id<A>], id
     table.items == old table.items
   } else {
     result is some(new_id) and table.get(new_id) == some((old table).at(choices[id.number]))
+  }
+
+  claim if choices.size < old table.items.size {
+    fails NoAnswer {}
+  } else if fails Refusal.unknown_id(number, size) {
+    size == old table.items.size and is_first_unknown(number, choices, size)
+  } else if fails {
+    fails Refusal.chosen_not_kept(number)
+      and number < choices.size
+      and choices[number].number != number
+      and any choice in choices { choice.number == number }
   }
 
   table.merge_duplicates((each_id, _) => answer(choices, each_id)).apply(id)

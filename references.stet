@@ -8,6 +8,12 @@ pub fn renumber_ids<Tag>(edit ids: [Id<Tag>], renumbering: Renumbering<Tag, Tag>
     == (renumbering.knows(old ids) and every id in old ids { not renumbering.is_removed(id) })
   claim if fails Refusal.dangling(positions) { positions == renumbering.dangling(old ids) }
   claim if renumbering.knows(old ids) and fails { fails Refusal.dangling(_) }
+  claim if not renumbering.knows(old ids) {
+    fails Refusal.unknown_id(number, size)
+      and size == renumbering.old_size()
+      and is_first_unknown(number, old ids, size)
+  }
+
   claim if fails {
     ids == old ids
   } else {
@@ -28,6 +34,12 @@ pub fn renumber_or_drop<Tag>(
 ) -> List<Int> fails Refusal {
   claim succeeds == renumbering.knows(old ids)
   claim if fails {
+    fails Refusal.unknown_id(number, size)
+      and size == renumbering.old_size()
+      and is_first_unknown(number, old ids, size)
+  }
+
+  claim if fails {
     ids == old ids
   } else {
     result == renumbering.dangling(old ids)
@@ -47,6 +59,14 @@ pub fn renumber_or_clear<Tag>(
 ) -> List<Int> fails Refusal {
   claim succeeds == every link in old links {
     if link is some(id) { id.number < renumbering.old_size() }
+  }
+
+  claim if fails {
+    fails Refusal.unknown_id(number, size)
+      and size == renumbering.old_size()
+      and (old links).first_where(link => link is some(id) and id.number >= size)
+        is some(some(first))
+      and number == first.number
   }
 
   claim if fails {

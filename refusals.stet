@@ -1,4 +1,5 @@
 // The reasons for which a call can be refused. A refused call changes nothing.
+import ./ids { Id }
 
 pub type Refusal =
   // An id is past the end of the table, so it's out of date or belongs to another table.
@@ -28,4 +29,9 @@ Refusal is Shown {
       :dangling(positions) => "{positions.size.with_noun("reference", "references")} would dangle"
     }
   }
+}
+
+// Whether this is the number of the first of these ids that a table of this size doesn't have.
+pub spec fn is_first_unknown<Tag>(number: Int, ids: [Id<Tag>], size: Int) -> Bool {
+  ids.first_where(id => id.number >= size) is some(first) and first.number == number
 }

@@ -1,6 +1,6 @@
 // A value that says where each of a table's items went.
 import ./ids { Id, Range }
-import ./refusals { Refusal }
+import ./refusals { Refusal, is_first_unknown }
 import ./survivors { Survivors, are_maximal, numbers_in }
 
 // Maps the ids of a table before a change, which are tagged From, to its ids afterward. It stores
@@ -99,6 +99,10 @@ pub fn Renumbering.new_size(self) -> Size { @target_count }
 // Returns the new id for an old one, or none if its item was removed.
 pub fn Renumbering.apply(self, id: Id<From>) -> Id<To>? fails Refusal {
   claim fails == (id.number >= @old_size())
+  claim if fails {
+    fails Refusal.unknown_id(number, size) and number == id.number and size == @old_size()
+  }
+
   claim if succeeds { result == @targets[id.number] }
 
   if id.number >= @old_size() { fail :unknown_id(id.number, @old_size()) }
@@ -108,6 +112,12 @@ pub fn Renumbering.apply(self, id: Id<From>) -> Id<To>? fails Refusal {
 // Returns the new id for each reference, with none in the place of one that dangles.
 pub fn Renumbering.apply_to_ids(self, ids: [Id<From>]) -> List<Id<To>?> fails Refusal {
   claim succeeds == @knows(ids)
+  claim if fails {
+    fails Refusal.unknown_id(number, size)
+      and size == @old_size()
+      and is_first_unknown(number, ids, size)
+  }
+
   claim if succeeds { result == ids.map(id => @targets[id.number]) }
 
   ids.map(id => @apply(id))
@@ -116,6 +126,12 @@ pub fn Renumbering.apply_to_ids(self, ids: [Id<From>]) -> List<Id<To>?> fails Re
 // Returns the positions in the list of the references whose items were removed, in order.
 pub fn Renumbering.find_dangling(self, ids: [Id<From>]) -> List<Int> fails Refusal {
   claim succeeds == @knows(ids)
+  claim if fails {
+    fails Refusal.unknown_id(number, size)
+      and size == @old_size()
+      and is_first_unknown(number, ids, size)
+  }
+
   claim if succeeds { result == @dangling(ids) }
 
   var positions = List<Int>()
@@ -131,6 +147,12 @@ pub fn Renumbering.find_dangling(self, ids: [Id<From>]) -> List<Int> fails Refus
 // Returns what's left of a range. It's whole only if that's still contiguous and in order.
 pub fn Renumbering.apply_to_range(self, range: Range<From>) -> Survivors<To> fails Refusal {
   claim fails == (range.end.number > @old_size())
+  claim if fails {
+    fails Refusal.unknown_id(number, size)
+      and number == range.end.number - 1
+      and size == @old_size()
+  }
+
   claim if succeeds {
     result.are(@surviving(range_list(range.start.number, range.end.number)))
   }
@@ -141,6 +163,13 @@ pub fn Renumbering.apply_to_range(self, range: Range<From>) -> Survivors<To> fai
 // Does the same for a range that's already in pieces, and joins any that have come together again.
 pub fn Renumbering.apply_to_pieces(self, pieces: [Range<From>]) -> Survivors<To> fails Refusal {
   claim fails == any piece in pieces { piece.end.number > @old_size() }
+  claim if fails {
+    fails Refusal.unknown_id(number, size)
+      and size == @old_size()
+      and pieces.first_where(piece => piece.end.number > size) is some(first)
+      and number == first.end.number - 1
+  }
+
   claim if succeeds { result.are(@surviving(numbers_in(pieces))) }
 
   var moved = List<Range<To>>()
@@ -177,6 +206,12 @@ pub fn Renumbering.then<From, To, Last>(
   next: Renumbering<To, Last>,
 ) -> Renumbering<From, Last> fails Refusal {
   claim fails == (next.old_size() != @new_size())
+  claim if fails {
+    fails Refusal.wrong_size(expected, actual)
+      and expected == @new_size()
+      and actual == next.old_size()
+  }
+
   claim if succeeds {
     result.old_size() == @old_size() and result.new_size() == next.new_size()
   }
@@ -206,6 +241,12 @@ pub fn Renumbering.then<From, To, Last>(
 // The result can be composed with the table's next renumbering.
 pub fn Renumbering.grown_to(take self, size: Size) -> Renumbering<From, To> fails Refusal {
   claim fails == (size < (old self).new_size())
+  claim if fails {
+    fails Refusal.wrong_size(expected, actual)
+      and expected == (old self).new_size()
+      and actual == size
+  }
+
   claim if succeeds {
     result.targets == old @targets and result.is_kept == old @is_kept and result.new_size() == size
   }
@@ -219,6 +260,7 @@ pub fn Renumbering.grown_to(take self, size: Size) -> Renumbering<From, To> fail
 pub fn Renumbering.inverse(self) -> Renumbering<To, From> {
   claim result.old_size() == @new_size() and result.new_size() == @old_size()
   claim @has_no_gaps() == every source in result.targets { source is not none }
+  claim result.targets.count(source => source is none) == @new_size() - @is_kept.count(kept => kept)
   claim every number, target in @targets {
     if @is_kept[number] and target is some(id) { result.moves(id.number, number) }
   }

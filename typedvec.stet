@@ -4,7 +4,7 @@
 pub module
 
 import ./ids
-import ./refusals
+import ./refusals { is_first_unknown }
 import ./renumberings
 import ./survivors
 import ./vectors

@@ -1,6 +1,6 @@
 // A table whose items are reached by tagged ids.
 import ./ids { Id, Range }
-import ./refusals { Refusal }
+import ./refusals { Refusal, is_first_unknown }
 import ./renumberings { Renumbering }
 
 // Tables that share a Tag share their ids, so give one Tag to a table and to those parallel to it.
@@ -81,6 +81,12 @@ pub fn Vector.retain<Tag, T: Owned, E>(
 // Removes the items with these ids, which may repeat and be in any order. The rest stay in order.
 pub fn Vector.remove(edit self, ids: [Id<Tag>]) -> Renumbering<Tag, Tag> fails Refusal {
   claim fails == any id in ids { id.number >= old @items.size }
+  claim if fails {
+    fails Refusal.unknown_id(number, size)
+      and size == old @items.size
+      and is_first_unknown(number, ids, size)
+  }
+
   claim if fails { identical(@items, old @items) }
   claim if succeeds { result.is_removal(old @items, @items) }
   claim if succeeds {
@@ -269,6 +275,16 @@ pub fn Vector.reorder(edit self, order: [Id<Tag>]) -> Renumbering<Tag, Tag> fail
     every number, id in order { result.moves(id.number, number) }
   }
 
+  claim if order.size != old @items.size {
+    fails Refusal.wrong_size(expected, actual)
+      and expected == old @items.size
+      and actual == order.size
+  } else if fails Refusal.unknown_id(number, size) {
+    size == old @items.size and is_first_unknown(number, order, size)
+  } else if fails {
+    fails Refusal.repeated_id(number) and order.count(id => id.number == number) > 1
+  }
+
   if order.size != @size() { fail :wrong_size(@size(), order.size) }
   var is_listed = List.filled(order.size, false)
   for done, id in order {
@@ -323,6 +339,17 @@ pub fn Vector.append_parallel<Tag, T: Owned, Other>(
   claim succeeds == renumbering.shifts(old other.items.size, old @items.size)
   claim identical(@items, if succeeds { old @items + old other.items } else { old @items })
   claim if succeeds { other.items.size == 0 } else { identical(other.items, old other.items) }
+  claim if old other.items.size != renumbering.old_size() {
+    fails Refusal.wrong_size(expected, actual)
+      and expected == renumbering.old_size()
+      and actual == old other.items.size
+  } else if old @items.size + old other.items.size != renumbering.new_size() {
+    fails Refusal.wrong_size(expected, actual)
+      and expected == renumbering.new_size()
+      and actual == old @items.size + old other.items.size
+  } else if fails {
+    fails Refusal.not_an_append
+  }
 
   if other.size() != renumbering.old_size() {
     fail :wrong_size(renumbering.old_size(), other.size())
@@ -340,6 +367,14 @@ pub fn Vector.append_parallel<Tag, T: Owned, Other>(
 pub fn Vector.renumber(edit self, renumbering: Renumbering<Tag, Tag>) fails Refusal {
   claim succeeds == (old @items.size == renumbering.old_size() and renumbering.has_no_gaps())
   claim if fails { identical(@items, old @items) } else { renumbering.carries(old @items, @items) }
+  claim if old @items.size != renumbering.old_size() {
+    fails Refusal.wrong_size(expected, actual)
+      and expected == renumbering.old_size()
+      and actual == old @items.size
+  } else if fails {
+    fails Refusal.unfilled(count)
+      and count == renumbering.inverse().targets.count(source => source is none)
+  }
 
   if @size() != renumbering.old_size() { fail :wrong_size(renumbering.old_size(), @size()) }
   gaps = renumbering.new_size() - renumbering.is_kept.count(kept => kept)
@@ -355,6 +390,12 @@ pub fn Vector.renumbered<Tag, T: Owned + Copy, To>(
   filler: T,
 ) -> Vector<To, T> fails Refusal {
   claim fails == (@items.size != renumbering.old_size())
+  claim if fails {
+    fails Refusal.wrong_size(expected, actual)
+      and expected == renumbering.old_size()
+      and actual == @items.size
+  }
+
   claim if succeeds { renumbering.carries(@items, result.items) }
 
   if @size() != renumbering.old_size() { fail :wrong_size(renumbering.old_size(), @size()) }
