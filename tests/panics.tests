@@ -1,0 +1,37 @@
+// A caller's mistakes that stop the program, where carrying on would reach the wrong item.
+import sim
+import tasks
+import typedvec { Id, Range }
+import ./helpers { Word, words_of }
+
+fn does_panic(work: concurrent fn()) -> Bool {
+  sim.allow_panics(1)
+  tasks.isolated(() => work()) catch stop { return stop.reason == :panic }
+  false
+}
+
+test "at panics just if the id is past the end" {
+  words = words_of(each("", "ash elm"))
+  number: Size = each(0, 1, 2, 3, 1 << 32, 1 << 56)
+  expect does_panic(() => { _ = words.at(Id(number)) }) == (number >= words.items.size)
+}
+
+test "slice panics just if the range ends past the end, even if it's empty" {
+  words = words_of(each("", "ash elm"))
+  end = each(0..5)
+  range = Range<Word>(Id(each(0..=end)), Id(end))
+  expect does_panic(() => { _ = words.slice(range) }) == (end > words.items.size)
+}
+
+test "making an id panics just if its number is negative, or more than any table's size" {
+  (number, is_wrong) =
+    each((Int.min_value(), true), (-1, true), (0, false), (1 << 56, false), ((1 << 56) + 1, true))
+
+  expect does_panic(() => { _ = Id<Word>(number) }) == is_wrong
+}
+
+test "making a range panics just if it ends before it starts" {
+  start = each(0..3)
+  end = each(0..3)
+  expect does_panic(() => { _ = Range<Word>(Id(start), Id(end)) }) == (end < start)
+}
