@@ -11,10 +11,13 @@ type Picks = List<u8> where it.size <= 4
 type Change =
   | remove(Picks)
   | remove_value(Value)
+  | retain_by_id_and_value
   | keep_first_duplicates
   | keep_last_duplicates
+  | deduplicate_by_remainder
   | sort
   | sort_by_parity
+  | sort_by_falling_remainder
   | swap_two(u8, u8)
   | append(Values)
 
@@ -31,20 +34,27 @@ fn change_model(rows: [Row], change: Change) -> List<Row> {
       List.filled_by(rows.size, at => at).filter(at => not gone.has(at)).map(at => rows[at])
     }
     :remove_value(value) => rows.filter(row => row.value != value)
-    :keep_first_duplicates => without_duplicates(rows)
-    :keep_last_duplicates => without_duplicates(rows.reversed()).reversed()
+    :retain_by_id_and_value => List
+      .filled_by(rows.size, at => at)
+      .filter(at => (at + rows[at].value) % 3 != 0)
+      .map(at => rows[at])
+    :keep_first_duplicates => without_duplicates(rows, value => value)
+    :keep_last_duplicates => without_duplicates(rows.reversed(), value => value).reversed()
+    :deduplicate_by_remainder => without_duplicates(rows, value => value % 3)
     :sort => rows.sorted_by(row => row.value)
     :sort_by_parity =>
       rows.filter(row => row.value % 2 == 0) + rows.filter(row => row.value % 2 == 1)
+    :sort_by_falling_remainder =>
+      [2, 1, 0].flat_map(key => rows.filter(row => row.value % 3 == key))
     :swap_two(a, b) => swapped(rows, a, b)
     :append(values) => rows.list() + values.map(value => Row { value, name: none, aliases: [] })
   }
 }
 
-fn without_duplicates(rows: [Row]) -> List<Row> {
+fn without_duplicates(rows: [Row], key: fn(Int) -> Int) -> List<Row> {
   var kept = List<Row>()
   for row in rows {
-    if kept.find_where(other => other.value == row.value) is some(at) {
+    if kept.find_where(other => key(other.value) == key(row.value)) is some(at) {
       kept[at].aliases.extend(row.aliases)
     } else {
       kept.push(row)
@@ -68,13 +78,16 @@ fn change_table(edit table: Vector<Word, Int>, change: Change) -> Renumbering<Wo
   match change {
     :remove(picks) => table.remove(ids_of(picked(picks, table.size())))
     :remove_value(value) => table.rewrite(item => if item == value { none } else { item })
+    :retain_by_id_and_value => table.retain((id, item) => (id.number + item) % 3 != 0)
     :keep_first_duplicates => table.deduplicate()
     :keep_last_duplicates => {
       items = table.items
       table.merge_duplicates((_, item) => Id(items.find_last(item) else panic("it's there")))
     }
+    :deduplicate_by_remainder => table.deduplicate_by(item => item % 3)
     :sort => table.sort()
     :sort_by_parity => table.sort_with((a, b) => a % 2 < b % 2)
+    :sort_by_falling_remainder => table.sort_by(item => -(item % 3))
     :swap_two(a, b) => table.reorder(swapped(table.ids().list(), a, b))
     :append(values) => {
       unchanged = Renumbering<Word, Word>.identity(table.size())
@@ -152,10 +165,13 @@ test "the same holds for every three changes of one small table" {
   changes: List<Change> = [
     :remove([1]),
     :remove_value(0),
+    :retain_by_id_and_value,
     :keep_first_duplicates,
     :keep_last_duplicates,
+    :deduplicate_by_remainder,
     :sort,
     :sort_by_parity,
+    :sort_by_falling_remainder,
     :swap_two(0, 3),
     :append([1, 4]),
   ]
