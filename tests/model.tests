@@ -1,6 +1,6 @@
 // Runs generated changes on a Vector and on a plain list whose rows remember who they are, and so
 // needs no renumbering to say where an item went.
-import typedvec { Id, Range, Renumbering, Survivors, Vector }
+import typedvec { Id, Range, Refusal, Renumbering, Survivors, Vector }
 import ./helpers { Word, ids_of }
 
 // With so few values, most tables have duplicates and ties.
@@ -23,11 +23,22 @@ type Change =
 
 type Changes = List<Change> where it.size <= 6
 
-// A row's name is the position that it started at. One that was appended later has no name. Its
-// aliases are the names that lead to it, which include those of the rows merged into it.
-data Row { value: Int, name: Int?, aliases: List<Int> }
+// Where a row started. Source 0 is the first table, and the appended ones count up from there.
+data Name { source: Int, position: Int }
 
-fn change_model(rows: [Row], change: Change) -> List<Row> {
+// A row's aliases are the names that lead to it, which include those of the rows merged into it.
+data Row { value: Int, name: Name, aliases: List<Name> }
+
+fn names_in(source: Int, size: Size) -> List<Name> {
+  List.filled_by(size, position => Name { source, position })
+}
+
+fn rows_of(source: Int, values: [Value]) -> List<Row> {
+  names_in(source, values.size)
+    .map(name => Row { value: values[name.position], name, aliases: [name] })
+}
+
+fn change_model(rows: [Row], change: Change, next_source: Int) -> List<Row> {
   match change {
     :remove(picks) => {
       gone = picked(picks, rows.size)
@@ -47,7 +58,7 @@ fn change_model(rows: [Row], change: Change) -> List<Row> {
     :sort_by_falling_remainder =>
       [2, 1, 0].flat_map(key => rows.filter(row => row.value % 3 == key))
     :swap_two(a, b) => swapped(rows, a, b)
-    :append(values) => rows.list() + values.map(value => Row { value, name: none, aliases: [] })
+    :append(values) => rows.list() + rows_of(next_source, values)
   }
 }
 
@@ -89,10 +100,7 @@ fn change_table(edit table: Vector<Word, Int>, change: Change) -> Renumbering<Wo
     :sort_by_parity => table.sort_with((a, b) => a % 2 < b % 2)
     :sort_by_falling_remainder => table.sort_by(item => -(item % 3))
     :swap_two(a, b) => table.reorder(swapped(table.ids().list(), a, b))
-    :append(values) => {
-      unchanged = Renumbering<Word, Word>.identity(table.size())
-      unchanged.grown_to(table.append(Vector<Word, Int>.of(values.map(Int))).new_size())
-    }
+    :append(values) => table.append(Vector<Word, Int>.of(values.map(Int)))
   }
 }
 
@@ -113,44 +121,103 @@ fn model_survivors(positions: [Int]) -> Survivors<Word> {
   }
 }
 
-fn check_changes(values: [Value], changes: [Change]) {
-  var rows = List.filled_by(values.size, at => Row { value: values[at], name: at, aliases: [at] })
-  var table = Vector<Word, Int>.of(values.map(Int))
-  first_ids = table.ids().list()
-  first_names = Vector<Word, Int?>.of(rows.map(row => row.name))
-  first_ranges = List
-    .filled_by(values.size + 1, end => end)
-    .flat_map(end => List.filled_by(end + 1, start => Range<Word>(Id(start), Id(end))))
+// All that refers to the rows of one source. The `first` fields are as they were at the start, the
+// next four get each renumbering in turn, and `composed` gathers them all.
+data References {
+  first_ids: List<Id<Word>>,
+  first_ranges: List<Range<Word>>,
+  first_names: Vector<Word, Name>,
+  links: List<Id<Word>?>,
+  live_ids: List<Id<Word>>,
+  survivors: List<Survivors<Word>>,
+  names: Vector<Word, Name?>,
+  composed: Renumbering<Word, Word>,
+}
 
-  // These get each renumbering in turn, while `composed` gathers them all.
-  var links = first_ids.map(id => some(id)), names = copy first_names
-  var survivors = first_ranges.map(range => model_survivors(range.map(id => Int(id.number))))
-  var composed = Renumbering<Word, Word>.identity(values.size)
+fn References.new(source: Int, size: Size) -> References {
+  first_names = Vector<Word, Name>.of(names_in(source, size))
+  first_ids = List.filled_by(size, number => Id<Word>(number))
+  first_ranges = List
+    .filled_by(size + 1, end => end)
+    .flat_map(end => List.filled_by(end + 1, start => Range<Word>(Id(start), Id(end))))
+  References {
+    first_ids,
+    first_ranges,
+    first_names,
+    links: first_ids.map(id => some(id)),
+    live_ids: first_ids,
+    survivors: first_ranges.map(range => model_survivors(range.map(id => Int(id.number)))),
+    names: first_names.map(name => some(name)),
+    composed: Renumbering.identity(size),
+  }
+}
+
+// Applies the renumbering that led to these rows, and checks every reference against them.
+fn References.follow(edit self, renumbering: Renumbering<Word, Word>, rows: [Row]) {
+  places = @first_names.items.map(name => rows.find_where(row => row.aliases.has(name)))
+  @composed = @composed.then(renumbering)
+  @follow_ids(renumbering, places.map(place => place.map(at => Id<Word>(at))))
+
+  @survivors = @survivors.map(left => renumbering.apply_to_pieces(left.ranges()))
+  expect @survivors
+    == @first_ranges.map(range => model_survivors(range.filter_map(id => places[id.number])))
+  expect @first_ranges.map(range => @composed.apply_to_range(range)) == @survivors
+
+  @names = @names.renumbered(renumbering, none)
+  expect @names.items
+    == rows.map(row => if @first_names.items.has(row.name) { some(row.name) } else { none })
+  expect @first_names.map(name => some(name)).renumbered(@composed, none).items == @names.items
+}
+
+// `expected` has the id that each of the first ids should now lead to.
+fn References.follow_ids(edit self, renumbering: Renumbering<Word, Word>, expected: [Id<Word>?]) {
+  were_live = @first_ids.map(id => Int(id.number)).filter(at => @links[at] is not none)
+  dangling = List.filled_by(were_live.size, at => at).filter(at => expected[were_live[at]] is none)
+  still_live = expected.filter_map(link => link)
+
+  var all_or_none = copy @live_ids
+  if dangling.is_empty() {
+    typedvec.renumber_ids(edit all_or_none, renumbering)
+    expect all_or_none == still_live
+  } else {
+    refusal = Refusal.dangling(dangling)
+    expect typedvec.renumber_ids(edit all_or_none, renumbering) fails refusal
+    expect all_or_none == @live_ids
+  }
+
+  expect typedvec.renumber_or_drop(edit @live_ids, renumbering) == dangling
+  expect typedvec.renumber_or_clear(edit @links, renumbering) == dangling.map(at => were_live[at])
+  expect @live_ids == still_live and @links == expected
+
+  expect @composed.apply_to_ids(@first_ids) == expected
+  expect @composed.removed() == @first_ids.filter(id => expected[id.number] is none)
+  expect @composed.find_dangling(@first_ids) == @composed.removed().map(id => Int(id.number))
+}
+
+fn check_changes(values: [Value], changes: [Change]) {
+  var rows = rows_of(0, values)
+  var table = Vector<Word, Int>.of(values.map(Int))
+  var parallel = Vector<Word, Name>.of(names_in(0, values.size))
+  var sources = [References(0, values.size)].list()
   for change in changes {
-    rows = change_model(rows, change)
+    size_before = rows.size
+    rows = change_model(rows, change, sources.size)
     renumbering = change_table(edit table, change)
-    composed = composed.then(renumbering)
-    _ = typedvec.renumber_or_clear(edit links, renumbering)
-    survivors = survivors.map(left => renumbering.apply_to_pieces(left.ranges()))
-    if change is :append(_) {
-      names = names.renumbered(renumbering, none)
+    if change is :append(added) {
+      // The renumbering is for the appended table's ids, and the others stay as they are.
+      grown = Renumbering<Word, Word>.identity(size_before).grown_to(renumbering.new_size())
+      for edit references in sources { references.follow(grown, rows) }
+      var appended = References(sources.size, added.size), names = copy appended.first_names
+      parallel.append_parallel(edit names, renumbering)
+      appended.follow(renumbering, rows)
+      sources.push(appended)
     } else {
-      names.renumber(renumbering)
+      for edit references in sources { references.follow(renumbering, rows) }
+      parallel.renumber(renumbering)
     }
 
     expect table.items == rows.map(row => row.value)
-    expect names.items == rows.map(row => row.name)
-    expect first_names.renumbered(composed, none).items == names.items
-
-    places = first_ids.map(id => rows.find_where(row => row.aliases.has(id.number)))
-    expect links == places.map(place => place.map(at => Id<Word>(at)))
-    expect composed.apply_to_ids(first_ids) == links
-    expect composed.removed() == first_ids.filter(id => places[id.number] is none)
-    expect composed.find_dangling(first_ids) == composed.removed().map(id => Int(id.number))
-
-    expect survivors
-      == first_ranges.map(range => model_survivors(range.filter_map(id => places[id.number])))
-    expect first_ranges.map(range => composed.apply_to_range(range)) == survivors
+    expect parallel.items == rows.map(row => row.name)
   }
 }
 
