@@ -2,6 +2,7 @@
 // needs no renumbering to say where an item went.
 import typedvec { Id, Range, Refusal, Renumbering, Survivors, Vector }
 import ./helpers { Word, ids_of }
+import ./mistakes { Excess, Mistake, expect_refusal }
 
 // With so few values, most tables have duplicates and ties.
 type Value = Int where 0 <= it < 6
@@ -20,6 +21,7 @@ type Change =
   | sort_by_falling_remainder
   | swap_two(u8, u8)
   | append(Values)
+  | refused(Mistake, Excess)
 
 type Changes = List<Change> where it.size <= 6
 
@@ -59,6 +61,7 @@ fn change_model(rows: [Row], change: Change, next_source: Int) -> List<Row> {
       [2, 1, 0].flat_map(key => rows.filter(row => row.value % 3 == key))
     :swap_two(a, b) => swapped(rows, a, b)
     :append(values) => rows.list() + rows_of(next_source, values)
+    :refused(_, _) => rows.list()
   }
 }
 
@@ -101,6 +104,10 @@ fn change_table(edit table: Vector<Word, Int>, change: Change) -> Renumbering<Wo
     :sort_by_falling_remainder => table.sort_by(item => -(item % 3))
     :swap_two(a, b) => table.reorder(swapped(table.ids().list(), a, b))
     :append(values) => table.append(Vector<Word, Int>.of(values.map(Int)))
+    :refused(mistake, excess) => {
+      expect_refusal(edit table, mistake, excess)
+      Renumbering.identity(table.size())
+    }
   }
 }
 
@@ -243,4 +250,10 @@ test "the same holds for every three changes of one small table" {
     :append([1, 4]),
   ]
   check_changes([2, 0, 0, 1, 2], [each(changes), each(changes), each(changes)])
+}
+
+test "the same holds after each kind of refusal, in a table that's empty or not" {
+  refused = Change.refused(each(Mistake.all), each(0, 3))
+  check_changes([2, 0, 0, 1, 2], [:remove([1]), :append([1, 4]), refused, :sort])
+  check_changes([], [refused, :append([1]), refused])
 }
