@@ -20,6 +20,7 @@ fn answer<T: Copy>(answers: [T], id: Id<A>) -> T { answers.get(id.number) else f
 
 pub fn retain_keeps_items(edit table: Vector<A, Int>, flags: [Bool], id: Id<A>) -> Id<A>? {
   require table.has(id)
+  claim never panics
   claim fails == (flags.size < old table.items.size)
   claim if fails {
     table.items == old table.items
@@ -36,6 +37,7 @@ pub fn retain_keeps_items(edit table: Vector<A, Int>, flags: [Bool], id: Id<A>) 
 
 pub fn merge_reaches_the_choice(edit table: Vector<A, Int>, choices: [Id<A>], id: Id<A>) -> Id<A>? {
   require table.has(id), choices.size <= table.size()
+  claim never panics
   claim succeeds == (choices.size == old table.items.size and renumberings.are_final(choices))
   claim if fails {
     table.items == old table.items
@@ -59,6 +61,7 @@ pub fn merge_reaches_the_choice(edit table: Vector<A, Int>, choices: [Id<A>], id
 
 pub fn deduplicate_keeps_keys(edit table: Vector<A, (Int, Int)>, id: Id<A>) -> Id<A>? {
   require table.has(id)
+  claim never panics
   claim succeeds
     and result is some(new_id)
     and table.get(new_id) == (old table.items).first_where(item => item.0 == (old table).at(id).0)
@@ -68,6 +71,7 @@ pub fn deduplicate_keeps_keys(edit table: Vector<A, (Int, Int)>, id: Id<A>) -> I
 
 pub fn sorts_keep_items(edit table: Vector<A, (Int, Int)>, id: Id<A>) -> Id<A>? {
   require table.has(id)
+  claim never panics
   claim succeeds and result is some(new_id) and table.get(new_id) == some((old table).at(id))
 
   by_key = table.sort_by(item => item.0)
@@ -75,6 +79,7 @@ pub fn sorts_keep_items(edit table: Vector<A, (Int, Int)>, id: Id<A>) -> Id<A>? 
 }
 
 pub fn failing_keys_change_nothing(edit table: Vector<A, Id<A>>, keys: [Int], way: Int) {
+  claim never panics
   claim if fails { table.items == old table.items }
 
   _ = match way {
@@ -91,6 +96,7 @@ pub fn rewrite_drops_what_dangles(
   id: Id<A>,
 ) -> Id<A>? {
   require rows.has(id)
+  claim never panics
   claim succeeds == other.knows(old rows.items)
   claim if fails {
     rows.items == old rows.items
@@ -114,6 +120,7 @@ pub fn append_keeps_items(edit table: Vector<A, Int>, other: Vector<B, Int>, id:
 // something else, since ranks can stand for any valid order.
 
 pub fn sort_is_stable(edit table: Vector<A, Int>) -> Renumbering<A, A> {
+  claim never panics
   claim result.is_reordering(old table.items, table.items)
   claim result.sorts_stably(old table.items)
 

@@ -4,6 +4,7 @@ part of typedvec
 
 // Renumbers references in place. If any would dangle, it fails with their positions instead.
 pub fn renumber_ids<Tag>(edit ids: [Id<Tag>], renumbering: Renumbering<Tag, Tag>) fails Refusal {
+  claim never panics
   claim succeeds
     == (renumbering.knows(old ids) and every id in old ids { not renumbering.is_removed(id) })
   claim if fails Refusal.dangling(positions) { positions == renumbering.dangling(old ids) }
@@ -32,6 +33,7 @@ pub fn renumber_or_drop<Tag>(
   edit ids: List<Id<Tag>>,
   renumbering: Renumbering<Tag, Tag>,
 ) -> List<Int> fails Refusal {
+  claim never panics
   claim succeeds == renumbering.knows(old ids)
   claim if fails {
     fails Refusal.unknown_id(number, size)
@@ -57,6 +59,7 @@ pub fn renumber_or_clear<Tag>(
   edit links: [Id<Tag>?],
   renumbering: Renumbering<Tag, Tag>,
 ) -> List<Int> fails Refusal {
+  claim never panics
   claim succeeds == every link in old links {
     if link is some(id) { id.number < renumbering.old_size() }
   }

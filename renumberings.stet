@@ -26,6 +26,7 @@ Renumbering is Equal
 
 // Leaves each id of a table of this size as it is. It's the start for a chain of `then` calls.
 pub fn Renumbering.identity(size: Size) -> Renumbering<From, To> {
+  claim never panics
   claim result.shifts(size, 0)
 
   shifting(size, 0)
@@ -98,6 +99,7 @@ pub fn Renumbering.new_size(self) -> Size { @target_count }
 
 // Returns the new id for an old one, or none if its item was removed.
 pub fn Renumbering.apply(self, id: Id<From>) -> Id<To>? fails Refusal {
+  claim never panics
   claim fails == (id.number >= @old_size())
   claim if fails {
     fails Refusal.unknown_id(number, size) and number == id.number and size == @old_size()
@@ -111,6 +113,7 @@ pub fn Renumbering.apply(self, id: Id<From>) -> Id<To>? fails Refusal {
 
 // Returns the new id for each reference, with none in the place of one that dangles.
 pub fn Renumbering.apply_to_ids(self, ids: [Id<From>]) -> List<Id<To>?> fails Refusal {
+  claim never panics
   claim succeeds == @knows(ids)
   claim if fails {
     fails Refusal.unknown_id(number, size)
@@ -125,6 +128,7 @@ pub fn Renumbering.apply_to_ids(self, ids: [Id<From>]) -> List<Id<To>?> fails Re
 
 // Returns the positions in the list of the references whose items were removed, in order.
 pub fn Renumbering.find_dangling(self, ids: [Id<From>]) -> List<Int> fails Refusal {
+  claim never panics
   claim succeeds == @knows(ids)
   claim if fails {
     fails Refusal.unknown_id(number, size)
@@ -146,6 +150,7 @@ pub fn Renumbering.find_dangling(self, ids: [Id<From>]) -> List<Int> fails Refus
 
 // Returns what's left of a range. It's whole only if that's still contiguous and in order.
 pub fn Renumbering.apply_to_range(self, range: Range<From>) -> Survivors<To> fails Refusal {
+  claim never panics
   claim fails == (range.end.number > @old_size())
   claim if fails {
     fails Refusal.unknown_id(number, size)
@@ -162,6 +167,7 @@ pub fn Renumbering.apply_to_range(self, range: Range<From>) -> Survivors<To> fai
 
 // Does the same for a range that's already in pieces, and joins any that have come together again.
 pub fn Renumbering.apply_to_pieces(self, pieces: [Range<From>]) -> Survivors<To> fails Refusal {
+  claim never panics
   claim fails == any piece in pieces { piece.end.number > @old_size() }
   claim if fails {
     fails Refusal.unknown_id(number, size)
@@ -190,6 +196,7 @@ pub fn Renumbering.apply_to_pieces(self, pieces: [Range<From>]) -> Survivors<To>
 
 // Lists the old ids whose items were removed, in order.
 pub fn Renumbering.removed(self) -> List<Id<From>> {
+  claim never panics
   claim every id: Id<From> { result.has(id) == @is_removed(id) }
 
   var removed = List<Id<From>>()
@@ -205,6 +212,7 @@ pub fn Renumbering.then<From, To, Last>(
   self,
   next: Renumbering<To, Last>,
 ) -> Renumbering<From, Last> fails Refusal {
+  claim never panics
   claim fails == (next.old_size() != @new_size())
   claim if fails {
     fails Refusal.wrong_size(expected, actual)
@@ -240,6 +248,7 @@ pub fn Renumbering.then<From, To, Last>(
 // Accounts for items that were pushed or appended after this change, and took the table to `size`.
 // The result can be composed with the table's next renumbering.
 pub fn Renumbering.grown_to(take self, size: Size) -> Renumbering<From, To> fails Refusal {
+  claim never panics
   claim fails == (size < (old self).new_size())
   claim if fails {
     fails Refusal.wrong_size(expected, actual)
@@ -258,6 +267,7 @@ pub fn Renumbering.grown_to(take self, size: Size) -> Renumbering<From, To> fail
 // Maps each new id back to the old id of the item that's there, which is the chosen one of any
 // duplicates. The inverse of a sort puts a table back as it was.
 pub fn Renumbering.inverse(self) -> Renumbering<To, From> {
+  claim never panics
   claim result.old_size() == @new_size() and result.new_size() == @old_size()
   claim @has_no_gaps() == every source in result.targets { source is not none }
   claim result.targets.count(source => source is none) == @new_size() - @is_kept.count(kept => kept)

@@ -80,6 +80,7 @@ pub fn Vector.retain<Tag, T: Owned, E>(
 
 // Removes the items with these ids, which may repeat and be in any order. The rest stay in order.
 pub fn Vector.remove(edit self, ids: [Id<Tag>]) -> Renumbering<Tag, Tag> fails Refusal {
+  claim never panics
   claim fails == any id in ids { id.number >= old @items.size }
   claim if fails {
     fails Refusal.unknown_id(number, size)
@@ -150,6 +151,7 @@ fn Vector.keep_flagged(edit self, take is_kept: List<Bool>) -> Renumbering<Tag, 
 
 // Keeps the first of each set of equal items, wherever in the table the others are.
 pub fn Vector.deduplicate<Tag, T: Owned + Key + Copy>(edit self) -> Renumbering<Tag, Tag> {
+  claim never panics
   claim result.carries(old @items, @items) and result.has_no_gaps() and result.keeps_order()
   claim every number, item in old @items {
     result.targets[number] is some(id) and @items[id.number] == item
@@ -269,6 +271,7 @@ pub fn Vector.sort_with<Tag, T: Owned, E>(
 
 // Puts the items in the order in which their ids are listed. Each id has to be there once.
 pub fn Vector.reorder(edit self, order: [Id<Tag>]) -> Renumbering<Tag, Tag> fails Refusal {
+  claim never panics
   claim succeeds == (order.size == old @items.size and renumberings.is_order(order))
   claim if fails { identical(@items, old @items) } else { result.is_reordering(old @items, @items) }
   claim if succeeds {
@@ -321,6 +324,7 @@ pub fn Vector.append<Tag, T: Owned, Other>(
   edit self,
   take other: Vector<Other, T>,
 ) -> Renumbering<Other, Tag> {
+  claim never panics
   claim identical(@items, old @items + old other.items)
   claim result.shifts(old other.items.size, old @items.size)
 
@@ -336,6 +340,7 @@ pub fn Vector.append_parallel<Tag, T: Owned, Other>(
   edit other: Vector<Other, T>,
   renumbering: Renumbering<Other, Tag>,
 ) fails Refusal {
+  claim never panics
   claim succeeds == renumbering.shifts(old other.items.size, old @items.size)
   claim identical(@items, if succeeds { old @items + old other.items } else { old @items })
   claim if succeeds { other.items.size == 0 } else { identical(other.items, old other.items) }
@@ -365,6 +370,7 @@ pub fn Vector.append_parallel<Tag, T: Owned, Other>(
 
 // Makes the same change to this table that produced the renumbering in a parallel one.
 pub fn Vector.renumber(edit self, renumbering: Renumbering<Tag, Tag>) fails Refusal {
+  claim never panics
   claim succeeds == (old @items.size == renumbering.old_size() and renumbering.has_no_gaps())
   claim if fails { identical(@items, old @items) } else { renumbering.carries(old @items, @items) }
   claim if old @items.size != renumbering.old_size() {
@@ -389,6 +395,7 @@ pub fn Vector.renumbered<Tag, T: Owned + Copy, To>(
   renumbering: Renumbering<Tag, To>,
   filler: T,
 ) -> Vector<To, T> fails Refusal {
+  claim never panics
   claim fails == (@items.size != renumbering.old_size())
   claim if fails {
     fails Refusal.wrong_size(expected, actual)
