@@ -10,6 +10,25 @@ pub data A {}
 pub data B {}
 pub data C {}
 
+// The claims on the bulk calls are about positions in `items`. These tie those to what a caller
+// reads through an id or a range.
+
+pub proof fn an_id_reads_its_position(table: Vector<A, Int>, id: Id<A>) {
+  claim table.has(id) == (id.number < table.items.size)
+  claim if id.number < table.items.size {
+    table.at(id) == table.items[id.number] and table.get(id) == some(table.items[id.number])
+  } else {
+    table.get(id) is none
+  }
+}
+
+pub proof fn a_range_reads_its_positions(table: Vector<A, Int>, range: Range<A>, id: Id<A>) {
+  require range.end.number <= table.items.size
+  claim table.slice(range).size == range.size()
+  claim range.has(id) == (0 <= id.number - range.start.number < range.size())
+  claim table.slice(range) == table.items[range.start.number..range.end.number]
+}
+
 // An id reaches the same item as before, or its chosen duplicate, or is reported removed. The
 // callers' closures here look their answers up in a list, so they stand for any closure that only
 // reads, and each fails on a short list.
@@ -139,6 +158,47 @@ pub fn sort_with_is_stable(edit table: Vector<A, (Int, Int)>) -> Renumbering<A, 
   claim result.sorts_stably((old table.items).map(row => row.0))
 
   table.sort_with((a, b) => a.0 < b.0)
+}
+
+// Parallel tables line up: a renumbering that one of them gave is never refused by the other, and
+// each id then reaches the same pair of rows.
+
+pub fn parallel_tables_follow_a_removal_and_a_sort(
+  edit table: Vector<A, Int>,
+  edit parallel: Vector<A, Int>,
+  gone: [Id<A>],
+  id: Id<A>,
+) -> Id<A>? {
+  require table.size() == parallel.size(), table.has(id), gone.all(other => table.has(other))
+  claim succeeds and table.items.size == parallel.items.size and (result is none) == gone.has(id)
+  claim if succeeds and result is some(new_id) {
+    table.get(new_id) == some((old table).at(id))
+      and parallel.get(new_id) == some((old parallel).at(id))
+  }
+
+  removal = table.remove(gone)
+  parallel.renumber(removal)
+  sort = table.sort()
+  parallel.renumber(sort)
+  removal.then(sort).apply(id)
+}
+
+pub fn parallel_tables_follow_an_append(
+  edit table: Vector<A, Int>,
+  edit parallel: Vector<A, Int>,
+  other: Vector<B, Int>,
+  edit other_parallel: Vector<B, Int>,
+  id: Id<B>,
+) -> Id<A>? {
+  require table.size() == parallel.size(), other.size() == other_parallel.size(), other.has(id)
+  claim succeeds
+    and result is some(new_id)
+    and table.get(new_id) == some(other.at(id))
+    and parallel.get(new_id) == some((old other_parallel).at(id))
+
+  renumbering = table.append(other)
+  parallel.append_parallel(edit other_parallel, renumbering)
+  renumbering.apply(id)
 }
 
 // Applying two renumberings in turn equals applying their composition.

@@ -198,6 +198,7 @@ pub fn Renumbering.apply_to_pieces(self, pieces: [Range<From>]) -> Survivors<To>
 pub fn Renumbering.removed(self) -> List<Id<From>> {
   claim never panics
   claim every id: Id<From> { result.has(id) == @is_removed(id) }
+  claim every at in 1..result.size { result[at - 1].number < result[at].number }
 
   var removed = List<Id<From>>()
   for number, target in @targets {

@@ -116,6 +116,13 @@ pub fn Vector.rewrite<Tag, T: Owned, E>(
   change: fn(T) -> T? fails E,
 ) -> Renumbering<Tag, Tag> fails E {
   claim if fails { identical(@items, old @items) }
+  claim if succeeds {
+    result.old_size() == old @items.size and result.new_size() == @items.size
+  }
+
+  claim if succeeds {
+    result.has_no_gaps() and result.merges_nothing() and result.keeps_order()
+  }
 
   @replace_or_remove(@items.map(change))
 }
