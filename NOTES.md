@@ -7,6 +7,8 @@
   give one range, and would silently shorten whatever the range describes.
 - **Should an index be 32 bits?** The spec sets no limit on a table's size, so an index takes 64
   bits, and adding an item never fails. A mesh tool may prefer smaller references and a limit.
+- **May a refused `append_parallel` use up the other table?** Here it may not, since rows that can't
+  be copied would be lost. So it's called with `edit other`, unlike `append`, which is never refused.
 
 ## Rules that must always hold
 1. An index, a range or a renumbering for one table can't be used with a table of another tag.
@@ -22,8 +24,10 @@
 
 ## Other rules
 - An id past the end of the old table is refused. It's never reported as removed.
-- A refusal names the first fault in a list. For a range that ends past the table, it names the id
-  just before the range's end, even if the range is empty.
+- A refusal names the first fault in a list, but `renumber_ids` names an unknown id ahead of any
+  reference that dangles.
+- For a range that ends past the table, a refusal names the id just before the range's end, even if
+  the range is empty.
 - A reference to a merged item doesn't dangle, unless the chosen duplicate is removed later.
 - After a merge, a parallel table keeps the row of the chosen duplicate, and drops the others.
 - `merge_duplicates` refuses a chain of choices, where a chosen item chose another.

@@ -83,24 +83,36 @@ through, and `append` only goes through what it adds. On 20 million Ints, a remo
 
 - After a removal, a deduplication, a merge, a sort or an append, an id reaches the same item as
   before, or its chosen duplicate. It's reported removed exactly if you removed it.
+- `sort`, `sort_by` and `sort_with` put a table of any size in order and keep ties as they were,
+  when what they compare is an Int.
 - Applying two renumberings in turn equals applying their composition, for ids, ranges and tables.
-- `renumber` and `renumbered` put each row that's kept at its new id, so parallel tables line up.
+- `renumber`, `renumbered` and `append_parallel` put each row that's kept at its new id, so parallel
+  tables line up.
 - A range comes back whole exactly if it has survivors and they're contiguous and in order.
   Otherwise its pieces hold just its survivors, in their old order, and none could be joined to
   the next.
 - The positions that are reported as dangling are exactly those of references to removed items.
 - A call that fails leaves each table or list that it would have edited as it was. For
   `append_parallel`, that's both tables.
+- A refusal names a fault that's really there, with the right ids and sizes. An unknown id is the
+  first such in its list.
+- No call in the two tables above panics by itself, unless memory runs out.
 
 The code is generic, and the proofs are checked for items that are Ints, pairs of Ints or ids, and
-for the closures in [proved.stet](proved.stet). They cover calls that return.
+for the closures in [proved.stet](proved.stet), which only read. They assume that Stet's standard
+library, whose sorts and Map are used here, works as it says.
 
 ## What's only tested or checked at run time
 
-- That mixing up tags doesn't compile is tested by test/mixups.sh.
-- That `sort_by` and `sort_with` give the right order, and that the sorts are stable, is tested.
+- That mixing up tags doesn't compile is tested by test/mixups.sh, for what the calls take and what
+  they return. `Id<Tag>(n)` and `Renumbering<From, To>.identity(size)` give whichever tags you name.
+- Sorting by texts, pairs, floats or a key that can fail is tested, with ties, on up to 5,000 rows.
 - Items of other types, such as texts, floats and values that can't be copied, are tested.
-- All of the bulk changes are tested in generated chains against a plain model, apart from `retain`,
-  `deduplicate_by` and `sort_by`, which have examples. test/large.stet tries a million rows.
-- `at` and `slice` panic past the end of the table, as a List's index does. So does making an id
-  from a negative number, or a range that ends before it starts.
+- The wording of a refusal is tested, and so is which of several repeats or bad choices it names.
+- Looping over a range, and small calls such as `id`, `ids` and `map`, are tested.
+- Every bulk change is tested in generated chains against a plain model. The chains follow the ids,
+  ranges and parallel rows of the first table and of each appended one, and have calls that are
+  refused. test/large.stet tries a million rows.
+- `at` and `slice` check at run time, and panic past the end of the table, as a List's index does.
+  So does making an id from a negative number, or a range that ends before it starts. Each of those
+  panics is tested.
