@@ -23,6 +23,9 @@ pub fn renumber_ids<Tag>(edit ids: [Id<Tag>], renumbering: Renumbering<Tag, Tag>
 
   dangling = renumbering.find_dangling(ids)
   if not dangling.is_empty() { fail :dangling(dangling) }
+
+  // This is why the panic below can't happen, which the prover is slow to find by itself.
+  prove every position in 0..ids.size { not renumbering.is_removed(ids[position]) }
   for edit id in ids {
     id = renumbering.targets[id.number] else panic("no reference dangles")
   }

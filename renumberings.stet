@@ -180,8 +180,6 @@ pub fn Renumbering.apply_to_pieces(self, pieces: [Range<From>]) -> Survivors<To>
 
   var moved = List<Range<To>>()
   for done, piece in pieces {
-    invariant every earlier in pieces[..done] { earlier.end.number <= @old_size() }
-
     if piece.end.number > @old_size() { fail :unknown_id(piece.end.number - 1, @old_size()) }
     for number in piece.start.number..piece.end.number {
       invariant numbers_in(moved)
@@ -282,7 +280,6 @@ pub fn Renumbering.inverse(self) -> Renumbering<To, From> {
 
   var sources = List<Id<From>?>.filled(@target_count, none)
   for done, target in @targets {
-    invariant sources.size == @target_count
     invariant sources.count(source => source is none) == @target_count - @kept_before(done)
     invariant every number, source in sources {
       if source is some(id) { id.number < done and @moves(id.number, number) }
