@@ -8,7 +8,8 @@
 - **Should an index be 32 bits?** The spec sets no limit on a table's size, so an index takes 64
   bits, and adding an item never fails. A mesh tool may prefer smaller references and a limit.
 - **May a refused `append_parallel` use up the other table?** Here it may not, since rows that can't
-  be copied would be lost. So it's called with `edit other`, unlike `append`, which is never refused.
+  be copied would be lost. So it's called with `edit other`, unlike `append`, which is never
+  refused.
 
 ## Rules that must always hold
 1. An index, a range or a renumbering for one table can't be used with a table of another tag.
