@@ -9,7 +9,7 @@ trap 'rm -f $program $program.log $program.out' EXIT
 compiles() {
   line="${1%%\%*}$2${1#*\%}"
   cat > $program <<END
-import typedvec { Range, Vector }
+import typedvec { Range, Renumbering, Vector }
 
 data Vertex {}
 data Face {}
@@ -97,6 +97,11 @@ mixup '_ = vertex_to_face.inverse().then(%)' vertex_to_vertex face_to_face
 mixup '_ = vertex_to_face.grown_to(9).apply(%)' vertex face
 mixup '_ = vertex_to_face.grown_to(9).then(%)' face_to_face vertex_to_vertex
 mixup '%.renumber(vertex_to_face.then(face_to_vertex))' vertices faces
+
+# The identity stays within one table, whichever tags the code around it expects.
+mixup 'start: Renumbering<Vertex, %> = Renumbering.identity(2)' Vertex Face
+mixup 'same: Vector<%, Int> = vertices.renumbered(Renumbering.identity(2), 0)' Vertex Face
+mixup 'faces.append_parallel(edit %, Renumbering.identity(2))' more_faces more_vertices
 
 # A list that's renumbered in place keeps its tag, so both of the renumbering's have to match it.
 for wrong in vertex_to_vertex vertex_to_face face_to_vertex; do
