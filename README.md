@@ -69,7 +69,7 @@ number from outside, and `for id in range` goes through a range.
 | Another renumbering | `r.then(next)`, or `r.grown_to(size).then(next)` if the table grew in between |
 
 `r.removed()` lists the ids that were removed, `r.inverse()` maps new ids back to old ones, and
-`Renumbering<Tag, Tag>.identity(size)` changes nothing.
+`Renumbering.identity<Tag>(size)` changes nothing.
 
 A call fails with a `Refusal` if an id is past the end, or sizes don't match. A tag tells tables
 apart, but not one table before and after a change. So apply each renumbering exactly once to each
@@ -105,7 +105,8 @@ library, whose sorts and Map are used here, works as it says.
 ## What's only tested or checked at run time
 
 - That mixing up tags doesn't compile is tested by test/mixups.sh, for what the calls take and what
-  they return. `Id<Tag>(n)` and `Renumbering<From, To>.identity(size)` give whichever tags you name.
+  they return. test/tags.sh checks that no call invents a link between two tags. But a plain number
+  has no tag, so `Id(n)` and `table.id(n)` accept one that you took from another table's id.
 - Sorting by texts, pairs, floats or a key that can fail is tested, with ties, on up to 5,000 rows.
 - Items of other types, such as texts, floats and values that can't be copied, are tested.
 - The wording of a refusal is tested, and so is which of several repeats or bad choices it names.

@@ -25,7 +25,7 @@ pub type Renumbering<From, To> {
 Renumbering is Equal
 
 // Leaves each id of a table of this size as it is. It's the start for a chain of `then` calls.
-pub fn Renumbering.identity(size: Size) -> Renumbering<From, To> {
+pub fn Renumbering.identity<Tag>(size: Size) -> Renumbering<Tag, Tag> {
   claim never panics
   claim result.shifts(size, 0)
 

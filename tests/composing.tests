@@ -26,8 +26,8 @@ test "removing a chosen duplicate removes the ids that were merged into it" {
 test "the identity changes nothing on either side" {
   var words = words_of("ash elm ash")
   merge = words.deduplicate()
-  expect Renumbering<Word, Word>.identity(3).then(merge) == merge
-  expect merge.then(Renumbering<Word, Word>.identity(2)) == merge
+  expect Renumbering.identity<Word>(3).then(merge) == merge
+  expect merge.then(Renumbering.identity<Word>(2)) == merge
 }
 
 test "renumberings whose sizes don't meet are refused" {

@@ -212,7 +212,7 @@ fn check_changes(values: [Value], changes: [Change]) {
     renumbering = change_table(edit table, change)
     if change is :append(added) {
       // The renumbering is for the appended table's ids, and the others stay as they are.
-      grown = Renumbering<Word, Word>.identity(size_before).grown_to(renumbering.new_size())
+      grown = Renumbering.identity<Word>(size_before).grown_to(renumbering.new_size())
       for edit references in sources { references.follow(grown, rows) }
       var appended = References(sources.size, added.size), names = copy appended.first_names
       parallel.append_parallel(edit names, renumbering)
