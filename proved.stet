@@ -160,6 +160,20 @@ pub fn sort_with_is_stable(edit table: Vector<A, (Int, Int)>) -> Renumbering<A, 
   table.sort_with((a, b) => a.0 < b.0)
 }
 
+// A point with a NaN goes last, whatever its other coordinate is, and the rest are in order.
+pub fn sort_orders_points(edit table: Vector<A, (F64, F64)>) -> Renumbering<A, A> {
+  claim result.is_reordering(old table.items, table.items)
+  claim every later, point in table.items {
+    every earlier in table.items[..later] {
+      has_nan(point) or (not has_nan(earlier) and earlier <= point)
+    }
+  }
+
+  table.sort()
+}
+
+spec fn has_nan(point: (F64, F64)) -> Bool { point.0.is_nan() or point.1.is_nan() }
+
 // Parallel tables line up: a renumbering that one of them gave is never refused by the other, and
 // each id then reaches the same pair of rows.
 

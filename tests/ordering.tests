@@ -101,6 +101,12 @@ test "a NaN is sorted last" {
   expect shown(weights.sort_by(weight => weight)) == "1 2 0"
 }
 
+test "a point with a NaN is sorted last, even though it's less than the others" {
+  var points = Vector<Word, (F64, F64)>.of([(1.0, 0.0 / 0.0), (3.0, 0.0), (2.0, 0.0)])
+  expect shown(points.sort()) == "2 1 0"
+  expect points.items[2] < points.items[0]
+}
+
 test "reorder takes the old ids in their new order" {
   var words = words_of("ash elm oak")
   expect shown(words.reorder(ids_of([2, 0, 1]))) == "1 2 0"
