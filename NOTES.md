@@ -33,4 +33,4 @@
 - After a merge, a parallel table keeps the row of the chosen duplicate, and drops the others.
 - `merge_duplicates` refuses a chain of choices, where a chosen item chose another.
 - A range that was empty and one that lost all of its items are both `:empty`, with no position.
-- `sort` and `sort_by` put a NaN last.
+- `sort` and `sort_by` put an item last if what they compare has a NaN in it, as (1, NaN) does.

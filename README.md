@@ -85,6 +85,7 @@ through, and `append` only goes through what it adds. On 20 million Ints, a remo
   before, or its chosen duplicate. It's reported removed exactly if you removed it.
 - `sort`, `sort_by` and `sort_with` put a table of any size in order and keep ties as they were,
   when what they compare is an Int.
+- `sort` puts pairs of floats in order, with those that have a NaN last.
 - Applying two renumberings in turn equals applying their composition, for ids, ranges and tables.
 - `renumber`, `renumbered` and `append_parallel` put each row that's kept at its new id, so parallel
   tables line up.
@@ -98,9 +99,9 @@ through, and `append` only goes through what it adds. On 20 million Ints, a remo
   first such in its list.
 - No call in the two tables above panics by itself, unless memory runs out.
 
-The code is generic, and the proofs are checked for items that are Ints, pairs of Ints or ids, and
-for the closures in [proved.stet](proved.stet), which only read. They assume that Stet's standard
-library, whose sorts and Map are used here, works as it says.
+The code is generic. Unless a line says otherwise, its proof is checked for items that are Ints,
+pairs of Ints or ids, and for the closures in [proved.stet](proved.stet), which only read. The proofs
+assume that Stet's standard library, whose sorts and Map are used here, works as it says.
 
 ## What's only tested or checked at run time
 

@@ -241,15 +241,18 @@ fn Vector.merge_chosen(edit self, choices: [Id<Tag>]) -> Renumbering<Tag, Tag> {
   renumbering
 }
 
-// Sorts the items, and keeps equal ones in their order. A NaN goes last, as it does in a List.
+// Sorts the items, and keeps equal ones in their order. One that has a NaN goes last, as in a List.
 pub fn Vector.sort<Tag, T: Owned + Ordered>(edit self) -> Renumbering<Tag, Tag> {
   claim result.is_reordering(old @items, @items)
   claim every later in 0..@items.size {
-    every earlier in 0..later { not (@items[later] < @items[earlier]) }
+    every earlier in 0..later { not must_precede(@items[later], @items[earlier]) }
   }
 
   @sort_by(item => borrowed(item))
 }
+
+// The order that `sort` gives. Only an item that has a NaN differs from itself.
+spec fn must_precede<T: Ordered>(a: T, b: T) -> Bool { a == a and (b != b or a < b) }
 
 // Lets an item be its own key without being copied.
 fn borrowed<T>(item: T) -> read T { item }
