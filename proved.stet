@@ -37,6 +37,12 @@ pub data NoAnswer {}
 
 fn answer<T: Copy>(answers: [T], id: Id<A>) -> T { answers.get(id.number) else fail NoAnswer {} }
 
+// This also fails if a call hands its closure an item that isn't the id's own.
+fn answer_for_item<T: Copy>(answers: [T], items: [Int], id: Id<A>, item: Int) -> T {
+  if answer(items, id) != item { fail NoAnswer {} }
+  answer(answers, id)
+}
+
 pub fn retain_keeps_items(edit table: Vector<A, Int>, flags: [Bool], id: Id<A>) -> Id<A>? {
   require table.has(id)
   claim never panics
@@ -51,7 +57,8 @@ pub fn retain_keeps_items(edit table: Vector<A, Int>, flags: [Bool], id: Id<A>) 
     }
   }
 
-  table.retain((each_id, _) => answer(flags, each_id)).apply(id)
+  items = copy table.items
+  table.retain((each_id, item) => answer_for_item(flags, items, each_id, item)).apply(id)
 }
 
 pub fn merge_reaches_the_choice(edit table: Vector<A, Int>, choices: [Id<A>], id: Id<A>) -> Id<A>? {
@@ -75,7 +82,10 @@ pub fn merge_reaches_the_choice(edit table: Vector<A, Int>, choices: [Id<A>], id
       and any choice in choices { choice.number == number }
   }
 
-  table.merge_duplicates((each_id, _) => answer(choices, each_id)).apply(id)
+  items = copy table.items
+  table
+    .merge_duplicates((each_id, item) => answer_for_item(choices, items, each_id, item))
+    .apply(id)
 }
 
 pub fn deduplicate_keeps_keys(edit table: Vector<A, (Int, Int)>, id: Id<A>) -> Id<A>? {
