@@ -87,6 +87,7 @@ through, and `append` only goes through what it adds. On 20 million Ints, a remo
   when what they compare is an Int.
 - `sort` puts pairs of floats in order, with those that have a NaN last.
 - Applying two renumberings in turn equals applying their composition, for ids, ranges and tables.
+  For `renumbered`, that's with one filler throughout. For `renumber`, it's if neither leaves a gap.
 - `renumber`, `renumbered` and `append_parallel` put each row that's kept at its new id, so parallel
   tables line up.
 - A range comes back whole exactly if it has survivors and they're contiguous and in order.

@@ -36,3 +36,14 @@ test "renumberings whose sizes don't meet are refused" {
   second = words.remove(ids_of([0]))
   expect second.then(first) fails Refusal.wrong_size(1, 3)
 }
+
+test "a gap that the second renumbering removes is refused in turn, but not when composed" {
+  var words = words_of("ash elm oak"), heights = Vector<Word, Int>.of([1, 2, 3])
+  first = words.remove(ids_of([0])).grown_to(3)
+  yew = words.push("yew")
+  second = words.remove([yew])
+  expect heights.renumber(first) fails Refusal.unfilled(1)
+  expect heights.renumbered(first, 0).renumbered(second, 0).items == [2, 3]
+  heights.renumber(first.then(second))
+  expect heights.items == [2, 3]
+}
