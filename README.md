@@ -98,11 +98,13 @@ through, and `append` only goes through what it adds. On 20 million Ints, a remo
   `append_parallel`, that's both tables.
 - A refusal names a fault that's really there, with the right ids and sizes. An unknown id is the
   first such in its list.
-- No call in the two tables above panics by itself, unless memory runs out.
+- No call in the two tables above panics by itself, unless it's given a negative size or memory runs
+  out. To rely on that, write `claim never panics` on your function. `must not panic` rejects most
+  of these calls, since it doesn't accept that proof.
 
 The code is generic. Unless a line says otherwise, its proof is checked for items that are Ints,
-pairs of Ints or ids, and for the closures in [proved.stet](proved.stet), which only read. The proofs
-assume that Stet's standard library, whose sorts and Map are used here, works as it says.
+pairs of Ints or ids, and for the closures in [proved.stet](proved.stet), which only read. The
+proofs assume that Stet's standard library, whose sorts and Map are used here, works as it says.
 
 ## What's only tested or checked at run time
 
@@ -117,5 +119,5 @@ assume that Stet's standard library, whose sorts and Map are used here, works as
   ranges and parallel rows of the first table and of each appended one, and have calls that are
   refused. test/large.stet tries a million rows.
 - `at` and `slice` check at run time, and panic past the end of the table, as a List's index does.
-  So does making an id from a negative number, or a range that ends before it starts. Each of those
-  panics is tested.
+  So does making an id from a negative number, making a range that ends before it starts, or giving
+  `identity` or `grown_to` a negative size. Each of those panics is tested.

@@ -1,7 +1,7 @@
 // A caller's mistakes that stop the program, where carrying on would reach the wrong item.
 import sim
 import tasks
-import typedvec { Id, Range }
+import typedvec { Id, Range, Renumbering }
 import ./helpers { Word, words_of }
 
 fn does_panic(work: concurrent fn()) -> Bool {
@@ -34,4 +34,13 @@ test "making a range panics just if it ends before it starts" {
   start = each(0..3)
   end = each(0..3)
   expect does_panic(() => { _ = Range<Word>(Id(start), Id(end)) }) == (end < start)
+}
+
+test "making or growing a renumbering panics just if the size is negative" {
+  size = each(Int.min_value(), -1, 0, 1)
+  nothing = Renumbering.identity<Word>(0)
+  expect does_panic(() => { _ = Renumbering.identity<Word>(size) }) == (size < 0)
+  expect does_panic(() => {
+    _ = nothing.grown_to(size) catch _ { nothing }
+  }) == (size < 0)
 }
