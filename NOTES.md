@@ -1,6 +1,12 @@
 # Notes
 
 ## Open questions about the spec
+- **Should a renumbering that's applied twice, or skipped, be caught?** Here it's only caught if a
+  size or an id no longer fits. Applying a sort twice to a parallel table silently misaligns its
+  rows. Catching that would take a version in every id, range and table, and so larger ids.
+- **Should an id be made from a bare number?** Here `Id(n)` takes whichever tag is expected, so
+  `faces.at(Id(vertex.number))` compiles. Code that loads references before their table needs it.
+  Without it, `table.id(n)` would at least name the table.
 - **Does an item that was merged into a duplicate count as a survivor of its range?** Here it does,
   since its index still reaches something. So a range over `a a b` comes back from deduplication as
   two pieces, `a` and `a b`, which read as the same three items. Counting each survivor once would
@@ -10,6 +16,9 @@
 - **May a refused `append_parallel` use up the other table?** Here it may not, since rows that can't
   be copied would be lost. So it's called with `edit other`, unlike `append`, which is never
   refused.
+- **Should an empty range have a position?** Here a range with no survivors comes back as `:empty`,
+  with none, so code that keeps offsets has to choose one. But an empty range past the end, such as
+  8..8 in a table of 3, is refused as out of date, where it could be `:empty` too.
 
 ## Rules that must always hold
 1. An index, a range or a renumbering for one table can't be used with a table of another tag.
@@ -32,5 +41,5 @@
 - A reference to a merged item doesn't dangle, unless the chosen duplicate is removed later.
 - After a merge, a parallel table keeps the row of the chosen duplicate, and drops the others.
 - `merge_duplicates` refuses a chain of choices, where a chosen item chose another.
-- A range that was empty and one that lost all of its items are both `:empty`, with no position.
+- A range that was empty and one that lost all of its items are both `:empty`.
 - `sort` and `sort_by` put an item last if what they compare has a NaN in it, as (1, NaN) does.

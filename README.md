@@ -45,7 +45,8 @@ with `stet build demo/main.stet -o tmp/demo`.
 
 A `Vector<Tag, T>` is reached by an `Id<Tag>` or a `Range<Tag>`. It has `new`, `of`, `push`,
 `push_all`, `at`, `get`, `slice`, `has`, `size`, `ids`, `map` and `items`. `table.id(n)` checks a
-number from outside, and `for id in range` goes through a range.
+number from outside, and `for id in range` goes through a range. If the range is in a field or a
+`var`, write `for id in copy part.range`.
 
 | To change a table | What the renumbering says |
 |-|-|
