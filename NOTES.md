@@ -1,24 +1,12 @@
 # Notes
 
 ## Open questions about the spec
-- **Should a renumbering that's applied twice, or skipped, be caught?** Here it's only caught if a
-  size or an id no longer fits. Applying a sort twice to a parallel table silently misaligns its
-  rows. Catching that would take a version in every id, range and table, and so larger ids.
-- **Should an id be made from a bare number?** Here `Id(n)` takes whichever tag is expected, so
-  `faces.at(Id(vertex.number))` compiles. Code that loads references before their table needs it.
-  Without it, `table.id(n)` would at least name the table.
-- **Does an item that was merged into a duplicate count as a survivor of its range?** Here it does,
-  since its index still reaches something. So a range over `a a b` comes back from deduplication as
-  two pieces, `a` and `a b`, which read as the same three items. Counting each survivor once would
-  give one range, and would silently shorten whatever the range describes.
-- **Should an index be 32 bits?** The spec sets no limit on a table's size, so an index takes 64
-  bits, and adding an item never fails. A mesh tool may prefer smaller references and a limit.
-- **May a refused `append_parallel` use up the other table?** Here it may not, since rows that can't
-  be copied would be lost. So it's called with `edit other`, unlike `append`, which is never
-  refused.
-- **Should an empty range have a position?** Here a range with no survivors comes back as `:empty`,
-  with none, so code that keeps offsets has to choose one. But an empty range past the end, such as
-  8..8 in a table of 3, is refused as out of date, where it could be `:empty` too.
+- **Is it enough that a `Table` from another `Graph` is caught only by its place and size?** A graph
+  holds any number of tags, and Stet can't look one up by its type. So `graph.add` returns a tagged
+  `Table`, which checks each id and range as it compiles. But if two graphs have tables of the same
+  size in the same place, each takes the other's `Table` for its own, whatever the tag. That gets
+  round rule 1, as an id from a bare number does. Closing it would take a fixed number of tables, or
+  a port that gives each graph a number of its own.
 
 ## Rules that must always hold
 1. An index, a range or a renumbering for one table can't be used with a table of another tag.
@@ -31,8 +19,19 @@
 6. I'm told of every reference that now dangles, and of no other.
 7. A call that's refused changes nothing. I still have every table and list that I gave it, as it
    was.
+8. A sweep keeps an item exactly if it's a root, or followed references lead to it from one.
+9. A cascade removes an item exactly if I named it, or a chain of followed ids leads from it to one
+   that I named.
+10. After either, no followed id in a surviving row dangles. After a sweep, each followed range in a
+    surviving row that wasn't empty comes back whole, with all of its items.
 
 ## Other rules
+- A renumbering that's applied twice, or skipped, is caught only if a size or an id no longer fits.
+- An id can be made from a bare number, and then takes whichever tag is expected.
+- An id takes 64 bits, so adding an item never fails.
+- A merged item survives in its range, so a range over `a a b` is deduplicated to `a` and `a b`.
+- A refused `append_parallel` leaves both tables as they were.
+- An empty range comes back with no position, and one that's past the end of its table is refused.
 - An id past the end of the old table is refused. It's never reported as removed.
 - A refusal names the first fault in a list, but `renumber_ids` names an unknown id ahead of any
   reference that dangles.
@@ -43,3 +42,5 @@
 - `merge_duplicates` refuses a chain of choices, where a chosen item chose another.
 - A range that was empty and one that lost all of its items are both `:empty`.
 - `sort` and `sort_by` put an item last if what they compare has a NaN in it, as (1, NaN) does.
+- A graph holds the sizes and references that it read. It doesn't see later changes to the tables.
+- Each `graph.add` adds a separate table, even if its tag is already there.
