@@ -3,6 +3,7 @@
 
 pub module
 
+import ./graphs
 import ./ids
 import ./refusals { is_first_unknown }
 import ./renumberings
@@ -18,3 +19,8 @@ pub type Range<Tag> = ids.Range<Tag>
 pub type Refusal = refusals.Refusal
 pub type Survivors<Tag> = survivors.Survivors<Tag>
 pub type Vector<Tag, T> = vectors.Vector<Tag, T>
+
+pub type Graph = graphs.Graph
+pub type Reference = graphs.Reference
+pub type Removal = graphs.Removal
+pub type Table<Tag> = graphs.Table<Tag>

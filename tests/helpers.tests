@@ -1,10 +1,12 @@
-import typedvec { Id, Renumbering, Vector }
+import typedvec { Id, Range, Renumbering, Vector }
 
 pub data Word {}
 
 pub fn words_of(text: Str) -> Vector<Word, Text> { Vector.of(text.words().map(word => Text(word))) }
 
 pub fn ids_of(numbers: [Size]) -> List<Id<Word>> { numbers.map(number => Id<Word>(number)) }
+
+pub fn range_of<Tag>(start: Size, end: Size) -> Range<Tag> { Range(Id(start), Id(end)) }
 
 // Shows where each old id went, as in "0 - 1" if the second of three was removed.
 pub fn shown<From, To>(renumbering: Renumbering<From, To>) -> Text {

@@ -1,0 +1,100 @@
+// Works out which rows of several tables to remove, by following the references between them.
+import ./ids { Id, Range }
+import ./links { Link, Span, reached }
+import ./refusals { Refusal }
+import ./renumberings { Renumbering }
+import ./vectors { Vector }
+
+// The tables that take part in a clean-up, and the references to follow. It holds none of their
+// items, and doesn't see later changes to them, so make a new one once they've changed.
+pub type Graph { places: List<Place>, row_count: Size, links: List<Link> }
+
+// Where a table is in its graph, which numbers the rows of one table after those of another.
+data Place { position: Size, first_row: Size, size: Size }
+
+// Stands for a table, and those parallel to it, in the graph that it was added to.
+pub type Table<Tag> { place: Place }
+
+// An id or a range, along with its table, so that one list can hold those of different tables.
+pub type Reference { place: Place, start: Size, end: Int }
+
+// Says which rows of a graph's tables are to go. No table has changed yet.
+pub type Removal { places: List<Place>, is_kept: List<Bool> }
+
+pub fn Table.id(self, id: Id<Tag>) -> Reference {
+  Reference { place: @place, start: id.number, end: id.number + 1 }
+}
+
+pub fn Table.ids(self, ids: [Id<Tag>]) -> List<Reference> { ids.map(id => @id(id)) }
+
+pub fn Table.range(self, range: Range<Tag>) -> Reference {
+  Reference { place: @place, start: range.start.number, end: range.end.number }
+}
+
+pub fn Graph.new() -> Graph { Graph { places: [], row_count: 0, links: [] } }
+
+// Has a table take part. Of parallel tables, add just one, and use the result for them all.
+pub fn Graph.add<Tag, T: Owned>(edit self, rows: Vector<Tag, T>) -> Table<Tag> {
+  place = Place { position: @places.size, first_row: @row_count, size: rows.size() }
+  @places.push(place)
+  @row_count += rows.size()
+  Table { place }
+}
+
+// Reads the references to follow from each row of a table, or of one that's parallel to it. They
+// add to those of earlier calls. It stops at the first fault, and then adds none of them.
+pub fn Graph.follow<Tag, T: Owned, E>(
+  edit self,
+  table: Table<Tag>,
+  rows: Vector<Tag, T>,
+  references: fn(Id<Tag>, T) -> List<Reference> fails E,
+) fails Refusal | E {
+  require table.place.is_among(@places)
+
+  if rows.size() != table.place.size { fail Refusal.wrong_size(table.place.size, rows.size()) }
+  var added = List<Link>()
+  for number, row in rows.items {
+    for reference in references(Id(number), row) {
+      if not reference.place.is_among(@places) { panic("a reference is to another graph's table") }
+      if reference.is_unknown() { fail reference.refusal() }
+      added.push(Link { from: table.place.first_row + number, to: reference.span() })
+    }
+  }
+
+  @links.append(added)
+}
+
+// Keeps the roots and all that a kept row refers to, by an id or a range, and removes the rest.
+pub fn Graph.sweep(self, roots: [Reference]) -> Removal fails Refusal {
+  require roots.all(root => root.place.is_among(@places))
+
+  Removal { places: @places, is_kept: reached(@row_count, @links, spans_of(roots)) }
+}
+
+// Returns the renumbering to apply to a table, to those parallel to it and to what refers to it.
+pub fn Removal.renumbering<Tag>(self, table: Table<Tag>) -> Renumbering<Tag, Tag> {
+  require table.place.is_among(@places)
+
+  start = table.place.first_row
+  renumberings.keeping(copy @is_kept[start..start + table.place.size])
+}
+
+// The order of the starts makes no difference, even to which of several faults is named.
+fn spans_of(starts: [Reference]) -> List<Span> fails Refusal {
+  unknown = starts.filter(start => start.is_unknown())
+  if unknown.min_by(start => (start.place.position, start.end)) is some(first) {
+    fail first.refusal()
+  }
+
+  starts.map(start => start.span())
+}
+
+fn Place.is_among(self, places: [Place]) -> Bool { places.get(@position) == some(self) }
+
+fn Reference.is_unknown(self) -> Bool { @end > @place.size }
+
+fn Reference.refusal(self) -> Refusal { :unknown_id(@end - 1, @place.size) }
+
+fn Reference.span(self) -> Span {
+  Span { start: @place.first_row + @start, end: @place.first_row + @end }
+}
