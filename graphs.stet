@@ -1,6 +1,6 @@
 // Works out which rows of several tables to remove, by following the references between them.
 import ./ids { Id, Range }
-import ./links { Link, Span, reached }
+import ./links { Link, Span, reached, to_holders }
 import ./refusals { Refusal }
 import ./renumberings { Renumbering }
 import ./vectors { Vector }
@@ -16,19 +16,19 @@ data Place { position: Size, first_row: Size, size: Size }
 pub type Table<Tag> { place: Place }
 
 // An id or a range, along with its table, so that one list can hold those of different tables.
-pub type Reference { place: Place, start: Size, end: Int }
+pub type Reference { place: Place, start: Size, end: Int, is_id: Bool }
 
 // Says which rows of a graph's tables are to go. No table has changed yet.
 pub type Removal { places: List<Place>, is_kept: List<Bool> }
 
 pub fn Table.id(self, id: Id<Tag>) -> Reference {
-  Reference { place: @place, start: id.number, end: id.number + 1 }
+  Reference { place: @place, start: id.number, end: id.number + 1, is_id: true }
 }
 
 pub fn Table.ids(self, ids: [Id<Tag>]) -> List<Reference> { ids.map(id => @id(id)) }
 
 pub fn Table.range(self, range: Range<Tag>) -> Reference {
-  Reference { place: @place, start: range.start.number, end: range.end.number }
+  Reference { place: @place, start: range.start.number, end: range.end.number, is_id: false }
 }
 
 pub fn Graph.new() -> Graph { Graph { places: [], row_count: 0, links: [] } }
@@ -54,10 +54,11 @@ pub fn Graph.follow<Tag, T: Owned, E>(
   if rows.size() != table.place.size { fail Refusal.wrong_size(table.place.size, rows.size()) }
   var added = List<Link>()
   for number, row in rows.items {
+    from = table.place.first_row + number
     for reference in references(Id(number), row) {
       if not reference.place.is_among(@places) { panic("a reference is to another graph's table") }
       if reference.is_unknown() { fail reference.refusal() }
-      added.push(Link { from: table.place.first_row + number, to: reference.span() })
+      added.push(Link { from, to: reference.span(), is_id: reference.is_id })
     }
   }
 
@@ -69,6 +70,14 @@ pub fn Graph.sweep(self, roots: [Reference]) -> Removal fails Refusal {
   require roots.all(root => root.place.is_among(@places))
 
   Removal { places: @places, is_kept: reached(@row_count, @links, spans_of(roots)) }
+}
+
+// Removes the named items, and each row that holds the id of a removed one. A range only shrinks.
+pub fn Graph.cascade(self, named: [Reference]) -> Removal fails Refusal {
+  require named.all(start => start.place.is_among(@places))
+
+  is_removed = reached(@row_count, to_holders(@links), spans_of(named))
+  Removal { places: @places, is_kept: is_removed.map(removed => not removed) }
 }
 
 // Returns the renumbering to apply to a table, to those parallel to it and to what refers to it.

@@ -4,7 +4,20 @@
 // The rows from `start` up to, but not including, `end`.
 internal data Span { start: Size, end: Size }
 
-internal data Link { from: Size, to: Span }
+// A row's id or range. An id's span has one row.
+internal data Link { from: Size, to: Span, is_id: Bool }
+
+// Returns a link from each row to each of those that hold its id.
+internal fn to_holders(links: [Link]) -> List<Link> {
+  var reversed = List<Link>()
+  for link in links {
+    if not link.is_id { continue }
+    holder = Span { start: link.from, end: link.from + 1 }
+    reversed.push(Link { from: link.to.start, to: holder, is_id: true })
+  }
+
+  reversed
+}
 
 // Flags each of `size` rows that's a start, or that links lead to from one. It goes through each
 // link at most once.

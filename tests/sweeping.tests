@@ -83,6 +83,7 @@ test "rows that can't be copied can be followed and removed" {
   var graph = Graph.new()
   table = graph.add(tickets)
   graph.follow(table, tickets, (_, ticket) => [table.id(ticket.partner)])
+  expect shown(graph.cascade([table.id(Id(2))]).renumbering(table)) == "- - -"
 
   moved = graph.sweep([table.id(Id(1))]).renumbering(table)
   tickets.renumber(moved)
