@@ -1,7 +1,7 @@
 // A caller's mistakes that stop the program, where carrying on would reach the wrong item.
 import sim
 import tasks
-import typedvec { Id, Range, Renumbering }
+import typedvec { Graph, Id, Range, Renumbering }
 import ./helpers { Word, words_of }
 
 fn does_panic(work: concurrent fn()) -> Bool {
@@ -43,4 +43,30 @@ test "making or growing a renumbering panics just if the size is negative" {
   expect does_panic(() => {
     _ = nothing.grown_to(size) catch _ { nothing }
   }) == (size < 0)
+}
+
+test "a graph panics on another graph's table, if it differs in place or size" {
+  rows = words_of("ash elm")
+  var graph = Graph.new(), other = Graph.new()
+  own = graph.add(rows)
+  smaller = other.add(words_of("oak"))
+  later = other.add(rows)
+  (table, is_wrong) = each((own, false), (smaller, true), (later, true))
+
+  expect does_panic(() => {
+    _ = graph.sweep([table.id(Id(0))]) catch _ {}
+  }) == is_wrong
+
+  expect does_panic(() => {
+    _ = graph.cascade([table.id(Id(0))]) catch _ {}
+  }) == is_wrong
+
+  swept = graph.sweep([])
+  expect does_panic(() => { _ = swept.renumbering(table) }) == is_wrong
+
+  (from, to) = each((own, table), (table, own))
+  expect does_panic(() => {
+    var changed = copy graph
+    changed.follow(from, rows, (_, _) => [to.id(Id(0))]) catch _ {}
+  }) == is_wrong
 }
