@@ -1,0 +1,69 @@
+// Sweeps and cascades along very long chains, checks the answers, and prints how long each took. An
+// argument sets the number of rows.
+import typedvec { Graph, Id, Table, Vector }
+
+data Row {}
+data Wrong { what: Text }
+
+// Ten seconds for five million rows, from the first `add` to the last renumbering.
+const time_limit_per_row = 2us
+
+fn verify_in_time<E>(what: Str, size: Size, is_right: fn() -> Bool fails E) fails Wrong | E {
+  start = Clock.monotonic()
+  if not is_right() { fail Wrong { what } }
+  elapsed = Clock.monotonic() - start
+  Console.print("{what.pad_end(32)} {elapsed.ms()} ms")
+  if elapsed > time_limit_per_row * size { fail Wrong { what: "the time for {what}" } }
+}
+
+// Each row refers to the one that's `step` away from it, so the chain leads from `head` to `tail`.
+fn check_chain(size: Size, step: Int, head: Id<Row>, tail: Id<Row>) {
+  rows = Vector<Row, Id<Row>?>.of(List.filled_by(size, number => {
+    if number == tail.number { none } else { some(Id<Row>(number + step)) }
+  }))
+
+  verify_in_time("sweep, with steps of {step}", size, () => {
+    (graph, table) = graph_of(rows)
+    graph.sweep([table.id(head)]).renumbering(table).new_size() == size
+  })
+
+  verify_in_time("cascade, with steps of {step}", size, () => {
+    (graph, table) = graph_of(rows)
+    graph.cascade([table.id(tail)]).renumbering(table).new_size() == 0
+  })
+}
+
+fn graph_of(rows: Vector<Row, Id<Row>?>) -> (Graph, Table<Row>) {
+  var graph = Graph.new()
+  table = graph.add(rows)
+  graph.follow(table, rows, (_, link) => if link is some(id) { [table.id(id)] } else { [] })
+  (graph, table)
+}
+
+// Each table has one row, which refers to the table before it. If any call went through all of the
+// tables or all of the references, this would take hours.
+fn is_right_across_tables(count: Size) -> Bool {
+  rows = Vector<Row, Id<Row>>.of([Id(0)])
+  var graph = Graph.new()
+  tables = List.filled_by(count, _ => graph.add(rows))
+  for at in 1..count {
+    graph.follow(tables[at], rows, (_, id) => [tables[at - 1].id(id)])
+  }
+
+  swept = graph.sweep([tables[count - 1].range(rows.ids())])
+  cascaded = graph.cascade([tables[0].range(rows.ids())])
+  tables.all(table => swept.renumbering(table).new_size() == 1)
+    and tables.all(table => cascaded.renumbering(table).new_size() == 0)
+}
+
+fn main() {
+  size = match Env.args() {
+    [] => 5_000_000
+    [text] => Size.of(text.to_int() else -1) else fail Wrong { what: "the size" }
+    else => fail Wrong { what: "the arguments" }
+  }
+
+  check_chain(size, -1, Id(size - 1), Id(0))
+  check_chain(size, 1, Id(0), Id(size - 1))
+  verify_in_time("both, across {size / 10} tables", size, () => is_right_across_tables(size / 10))
+}
