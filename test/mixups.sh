@@ -9,7 +9,7 @@ trap 'rm -f $program $program.log $program.out' EXIT
 compiles() {
   line="${1%%\%*}$2${1#*\%}"
   cat > $program <<END
-import typedvec { Range, Renumbering, Vector }
+import typedvec { Graph, Range, Renumbering, Vector }
 
 data Vertex {}
 data Face {}
@@ -25,6 +25,9 @@ fn main() {
   face_to_face = faces.sort()
   vertex_to_face = faces.append(vertices)
   face_to_vertex = vertices.append(faces)
+  var graph = Graph.new()
+  vertex_table = graph.add(vertices)
+  face_table = graph.add(faces)
   $line
 }
 END
@@ -109,3 +112,13 @@ for wrong in vertex_to_vertex vertex_to_face face_to_vertex; do
   mixup '_ = typedvec.renumber_or_drop(edit face_ids, %)' face_to_face $wrong
   mixup '_ = typedvec.renumber_or_clear(edit face_links, %)' face_to_face $wrong
 done
+
+# A graph has no tag, so each of its tables checks what goes in and tags what comes out.
+mixup '_ = face_table.id(%)' face vertex
+mixup '_ = face_table.id(%)' face 0
+mixup '_ = face_table.ids(%)' face_ids vertex_ids
+mixup '_ = face_table.range(%.ids())' faces vertices
+mixup 'graph.follow(face_table, %, (_, _) => [])' faces vertices types-differ
+mixup 'graph.follow(face_table, faces, (id, _) => [%.id(id)])' face_table vertex_table
+mixup '%.renumber(graph.sweep([]).renumbering(face_table))' faces vertices
+mixup '%.renumber(graph.cascade([]).renumbering(face_table))' faces vertices

@@ -7,7 +7,7 @@ signatures=$(stet doc typedvec.stet --quiet)
 echo "$signatures" | awk '
   # Adds the tags in some types to a set, and returns how many of them are new.
   function add_tags(types, tags,    names, count, at, added) {
-    while (match(types, /(Id|Range|Survivors|Vector)<[A-Za-z]+|Renumbering<[A-Za-z]+, [A-Za-z]+/)) {
+    while (match(types, /(Id|Range|Survivors|Table|Vector)<[A-Za-z]+|Renumbering<[A-Za-z]+, [A-Za-z]+/)) {
       count = split(substr(types, RSTART, RLENGTH), names, /<|, /)
       types = substr(types, RSTART + RLENGTH)
       for (at = 2; at <= count; at++) if (!(names[at] in tags)) { tags[names[at]] = 1; added++ }
@@ -23,7 +23,7 @@ echo "$signatures" | awk '
     }
 
     arguments = substr($0, start, end - start)
-    if (arguments ~ /^\((edit |take )?self/) {
+    if (arguments ~ /^\((edit |take )?self/ && $3 !~ /^(Graph|Reference|Removal)\./) {
       arguments = arguments ($3 ~ /^Renumbering\./ ? " Renumbering<From, To>" : " Id<Tag>")
     }
 
