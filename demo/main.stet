@@ -1,6 +1,7 @@
-// Joins two meshes along a shared edge, cuts a vertex out and sorts the faces, while keeping the
-// colors, the faces' corners and the named parts pointing at the right things.
-import typedvec { Id, Range, Renumbering, Vector }
+// Joins two meshes along a shared edge, cuts a vertex out, sorts the faces, and removes a part
+// along with the vertices that only it used. The colors, the faces' corners and the named parts
+// keep pointing at the right things.
+import typedvec { Graph, Id, Range, Renumbering, Vector }
 
 // The tags. A table with the tag Vertex takes only an Id<Vertex>.
 data Vertex {}
@@ -61,6 +62,20 @@ fn Mesh.append(edit self, take other: Mesh) {
   @parts.append(other.parts)
 }
 
+// Drops the vertices that no face uses, and returns the ids that they had.
+fn Mesh.drop_unused_vertices(edit self) -> List<Id<Vertex>> {
+  var graph = Graph.new()
+  vertices = graph.add(@points)
+  faces = graph.add(@faces)
+  graph.follow(faces, @faces, (_, face) => vertices.ids([face.a, face.b, face.c]))
+
+  moved = graph.sweep([faces.range(@faces.ids())]).renumbering(vertices)
+  @points.renumber(moved)
+  @colors.renumber(moved)
+  @follow_faces(@follow_vertices(moved))
+  moved.removed()
+}
+
 fn Mesh.print(self, title: Str) {
   Console.print(title)
   for id in @points.ids() {
@@ -88,4 +103,9 @@ fn main() {
 
   mesh.follow_faces(faces.then(mesh.faces.sort_by(face => face.material)))
   mesh.print("With the faces sorted by material:")
+
+  door = mesh.parts.remove(0)
+  mesh.follow_faces(mesh.faces.remove(door.pieces.flat_map(piece => piece.list())))
+  unused = mesh.drop_unused_vertices()
+  mesh.print("Without the door, or the vertices {unused} that only it used:")
 }

@@ -17,6 +17,12 @@ test "the joined mesh keeps its colors, corners and parts" {
       face #2: #0 #1 #2 wood
       part door: [#2..#3, #0..#1]
       part window: [#1..#2]
+    Without the door, or the vertices [#0, #3] that only it used:
+      vertex #0: (1, 0) red
+      vertex #1: (1, 1) red
+      vertex #2: (2, 1) blue
+      face #0: #0 #2 #1 glass
+      part window: [#0..#1]
 
     """
 }
