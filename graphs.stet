@@ -1,25 +1,41 @@
 // Works out which rows of several tables to remove, by following the references between them.
 import ./ids { Id, Range }
-import ./links { Link, Span, reached, to_holders }
+import ./links { Link, Span, dependents, is_closed, is_dependent, is_reachable, links_fit, reached }
 import ./refusals { Refusal }
 import ./renumberings { Renumbering }
 import ./vectors { Vector }
 
 // The tables that take part in a clean-up, and the references to follow. It holds none of their
 // items, and doesn't see later changes to them, so make a new one once they've changed.
-pub type Graph { places: List<Place>, row_count: Size, links: List<Link> }
+pub type Graph {
+  internal readonly places: List<Place>,
+  internal readonly row_count: Size,
+  internal readonly links: List<Link>,
+}
+  claim links_fit(@links, @row_count) and every place in @places { place.end_row() <= @row_count }
+  // No two tables share a row.
+  claim every later, place in @places {
+    every earlier in 0..later { @places[earlier].end_row() <= place.first_row }
+  }
 
 // Where a table is in its graph, which numbers the rows of one table after those of another.
-data Place { position: Size, first_row: Size, size: Size }
+internal data Place { position: Size, first_row: Size, size: Size }
 
 // Stands for a table, and those parallel to it, in the graph that it was added to.
-pub type Table<Tag> { place: Place }
+pub type Table<Tag> { internal readonly place: Place }
 
 // An id or a range, along with its table, so that one list can hold those of different tables.
-pub type Reference { place: Place, start: Size, end: Int, is_id: Bool }
+pub type Reference {
+  internal readonly place: Place,
+  internal readonly start: Size,
+  internal readonly end: Int,
+  internal readonly is_id: Bool,
+}
+  claim if @is_id { @end == @start + 1 } else { @start <= @end <= 1 << 56 }
 
 // Says which rows of a graph's tables are to go. No table has changed yet.
-pub type Removal { places: List<Place>, is_kept: List<Bool> }
+pub type Removal { internal readonly places: List<Place>, internal readonly is_kept: List<Bool> }
+  claim every place in @places { place.end_row() <= @is_kept.size }
 
 pub fn Table.id(self, id: Id<Tag>) -> Reference {
   Reference { place: @place, start: id.number, end: id.number + 1, is_id: true }
@@ -35,6 +51,9 @@ pub fn Graph.new() -> Graph { Graph { places: [], row_count: 0, links: [] } }
 
 // Has a table take part. Of parallel tables, add just one, and use the result for them all.
 pub fn Graph.add<Tag, T: Owned>(edit self, rows: Vector<Tag, T>) -> Table<Tag> {
+  claim result.place.size == rows.items.size and result.place.is_among(@places)
+  claim @places == old @places + [result.place] and @links == old @links
+
   place = Place { position: @places.size, first_row: @row_count, size: rows.size() }
   @places.push(place)
   @row_count += rows.size()
@@ -50,6 +69,8 @@ pub fn Graph.follow<Tag, T: Owned, E>(
   references: fn(Id<Tag>, T) -> List<Reference> fails E,
 ) fails Refusal | E {
   require table.place.is_among(@places)
+  claim @places == old @places and @row_count == old @row_count
+  claim if fails { @links == old @links }
 
   if rows.size() != table.place.size { fail Refusal.wrong_size(table.place.size, rows.size()) }
   var added = List<Link>()
@@ -68,6 +89,18 @@ pub fn Graph.follow<Tag, T: Owned, E>(
 // Keeps the roots and all that a kept row refers to, by an id or a range, and removes the rest.
 pub fn Graph.sweep(self, roots: [Reference]) -> Removal fails Refusal {
   require roots.all(root => root.place.is_among(@places))
+  claim never panics
+  claim fails == any root in roots { root.end > root.place.size }
+  claim if fails {
+    fails Refusal.unknown_id(number, size) and is_lowest_unknown(number, size, roots)
+  }
+
+  claim if succeeds {
+    result.places == @places
+      and result.is_kept.size == @row_count
+      and is_closed(@links, rows_in(roots), result.is_kept)
+      and every row, kept in result.is_kept { kept == is_reachable(@links, rows_in(roots), row) }
+  }
 
   Removal { places: @places, is_kept: reached(@row_count, @links, spans_of(roots)) }
 }
@@ -75,14 +108,35 @@ pub fn Graph.sweep(self, roots: [Reference]) -> Removal fails Refusal {
 // Removes the named items, and each row that holds the id of a removed one. A range only shrinks.
 pub fn Graph.cascade(self, named: [Reference]) -> Removal fails Refusal {
   require named.all(start => start.place.is_among(@places))
+  claim never panics
+  claim fails == any start in named { start.end > start.place.size }
+  claim if fails {
+    fails Refusal.unknown_id(number, size) and is_lowest_unknown(number, size, named)
+  }
 
-  is_removed = reached(@row_count, to_holders(@links), spans_of(named))
+  claim if succeeds {
+    result.places == @places
+      and result.is_kept.size == @row_count
+      and every row, kept in result.is_kept { kept != is_dependent(@links, rows_in(named), row) }
+  }
+
+  claim if succeeds {
+    every link in @links {
+      if link.is_id and result.is_kept[link.from] { result.is_kept[link.to.start] }
+    }
+  }
+
+  is_removed = dependents(@row_count, @links, spans_of(named))
   Removal { places: @places, is_kept: is_removed.map(removed => not removed) }
 }
 
 // Returns the renumbering to apply to a table, to those parallel to it and to what refers to it.
 pub fn Removal.renumbering<Tag>(self, table: Table<Tag>) -> Renumbering<Tag, Tag> {
   require table.place.is_among(@places)
+  claim never panics
+  claim result.has_no_gaps() and result.merges_nothing() and result.keeps_order()
+  claim result.old_size() == table.place.size
+  claim every number, kept in result.is_kept { kept == @is_kept[table.place.first_row + number] }
 
   start = table.place.first_row
   renumberings.keeping(copy @is_kept[start..start + table.place.size])
@@ -98,7 +152,7 @@ fn spans_of(starts: [Reference]) -> List<Span> fails Refusal {
   starts.map(start => start.span())
 }
 
-fn Place.is_among(self, places: [Place]) -> Bool { places.get(@position) == some(self) }
+internal fn Place.is_among(self, places: [Place]) -> Bool { places.get(@position) == some(self) }
 
 fn Reference.is_unknown(self) -> Bool { @end > @place.size }
 
@@ -106,4 +160,32 @@ fn Reference.refusal(self) -> Refusal { :unknown_id(@end - 1, @place.size) }
 
 fn Reference.span(self) -> Span {
   Span { start: @place.first_row + @start, end: @place.first_row + @end }
+}
+
+// The claims are written in terms of these definitions, which are never compiled.
+
+spec fn Place.end_row(self) -> Int { @first_row + @size }
+
+// The graph's rows that each reference stands for. One that's past any graph's end has none.
+internal spec fn rows_in(references: [Reference]) -> List<Span> {
+  references.map(reference => {
+    start = reference.place.first_row + reference.start
+    end = reference.place.first_row + reference.end
+    if start <= end <= 1 << 56 { Span { start, end } } else { Span { start: 0, end: 0 } }
+  })
+}
+
+// Whether this is the lowest id to refuse in the earliest table that has one, and that table's
+// size.
+internal spec fn is_lowest_unknown(number: Int, size: Int, starts: [Reference]) -> Bool {
+  any first in starts {
+    first.end - 1 == number
+      and first.place.size == size
+      and number >= size
+      and every other in starts {
+        other.end <= other.place.size
+          or first.place.position < other.place.position
+          or (first.place.position == other.place.position and first.end <= other.end)
+      }
+  }
 }

@@ -7,37 +7,74 @@ internal data Span { start: Size, end: Size }
 // A row's id or range. An id's span has one row.
 internal data Link { from: Size, to: Span, is_id: Bool }
 
-// Returns a link from each row to each of those that hold its id.
-internal fn to_holders(links: [Link]) -> List<Link> {
-  var reversed = List<Link>()
-  for link in links {
-    if not link.is_id { continue }
-    holder = Span { start: link.from, end: link.from + 1 }
-    reversed.push(Link { from: link.to.start, to: holder, is_id: true })
-  }
-
-  reversed
-}
-
 // Flags each of `size` rows that's a start, or that links lead to from one. It goes through each
 // link at most once.
 internal fn reached(size: Size, links: [Link], starts: [Span]) -> List<Bool> {
+  proved require links_fit(links, size) and spans_fit(starts, size)
+  claim never panics
+  claim terminates
+  claim result.size == size and is_closed(links, starts, result)
+  claim every row, flag in result { flag == is_reachable(links, starts, row) }
+
   index = Index.of(size, links)
   var is_reached = List.filled(size, false), pending = List<Size>()
-  for span in starts { reach(edit is_reached, edit pending, span) }
+  for done, span in starts {
+    invariant is_reached.size == size and are_flagged(pending, is_reached)
+    invariant every row, flag in is_reached {
+      if flag { pending.has(row) and is_reachable(links, starts, row) }
+    }
+
+    invariant every earlier in 0..done { starts[earlier].is_flagged(is_reached) }
+
+    proof a_start_is_reachable(links, starts, done)
+    reach(edit is_reached, edit pending, span)
+  }
+
   while pending.pop() is some(row) {
+    decreases pending.size + is_reached.count(flag => not flag)
+    invariant is_reached.size == size and are_flagged(pending, is_reached)
+    invariant are_reachable(links, starts, is_reached)
+    invariant every span in starts { span.is_flagged(is_reached) }
+    invariant every link in links { link.is_followed(is_reached) or pending.has(link.from) }
+
+    spec work_left = pending.size + is_reached.count(flag => not flag)
     var next = index.last[row]
     while next is some(at) {
+      decreases if next is some(position) { position + 1 } else { 0 }
+      invariant pending.size + is_reached.count(flag => not flag) == work_left
+      invariant is_reached.size == size and are_flagged(pending, is_reached) and is_reached[row]
+      invariant if next is some(position) { position < links.size and links[position].from == row }
+      invariant are_reachable(links, starts, is_reached)
+      invariant every span in starts { span.is_flagged(is_reached) }
+      invariant every position, link in links {
+        link.is_followed(is_reached)
+          or pending.has(link.from)
+          or (link.from == row and next is some(last) and position <= last)
+      }
+
+      proof a_link_leads_on(links, starts, at)
       reach(edit is_reached, edit pending, links[at].to)
       next = index.previous[at]
     }
   }
 
+  proof closed_flags_miss_nothing(links, starts, is_reached)
   is_reached
 }
 
 // Flags a span's rows. Those that are new are pending until their own links have been followed.
 fn reach(edit is_reached: [Bool], edit pending: List<Size>, span: Span) {
+  proved require span.end <= is_reached.size and are_flagged(pending, is_reached)
+  claim every row, flag in is_reached { flag == ((old is_reached)[row] or span.has(row)) }
+  claim every row, flag in is_reached {
+    if flag and not (old is_reached)[row] { pending.has(row) }
+  }
+
+  claim every row in old pending { pending.has(row) }
+  claim are_flagged(pending, is_reached)
+  claim pending.size + is_reached.count(flag => not flag)
+    == old pending.size + (old is_reached).count(flag => not flag)
+
   for row in span.start..span.end {
     if not is_reached[row] {
       is_reached[row] = true
@@ -55,12 +92,238 @@ type Index {
 }
 
 fn Index.of(size: Size, links: [Link]) -> Index {
+  proved require links_fit(links, size)
+  claim result.last.size == size and result.previous.size == links.size
+  claim every row, found in result.last { is_last_from(links, links.size, row, found) }
+  claim every at, found in result.previous { is_last_from(links, at, links[at].from, found) }
+
   var last = List<Size?>.filled(size, none), previous = List<Size?>()
   previous.reserve(links.size)
   for at, link in links {
+    invariant last.size == size and previous.size == at
+    invariant every row, found in last { is_last_from(links, at, row, found) }
+    invariant every earlier, found in previous {
+      is_last_from(links, earlier, links[earlier].from, found)
+    }
+
     previous.push(last[link.from])
     last[link.from] = at
   }
 
   Index { last, previous }
+}
+
+// Flags each of `size` rows that's named, or from which a chain of ids leads to one that is.
+internal fn dependents(size: Size, links: [Link], named: [Span]) -> List<Bool> {
+  proved require links_fit(links, size) and spans_fit(named, size)
+  claim never panics
+  claim result.size == size
+  claim every row, flag in result { flag == is_dependent(links, named, row) }
+  claim every link in links {
+    if link.is_id and result[link.to.start] { result[link.from] }
+  }
+
+  reversed = to_holders(links)
+  proof dependents_are_reachable_backward(links, reversed, named, size)
+  reached(size, reversed, named)
+}
+
+// Returns a link from each row to each of those that hold its id.
+fn to_holders(links: [Link]) -> List<Link> {
+  proved require every link in links { link.from < 1 << 56 }
+  claim reverses_ids(links, result)
+
+  links.filter(link => link.is_id).map(link => Link {
+    from: link.to.start,
+    to: Span { start: link.from, end: link.from + 1 },
+    is_id: true,
+  })
+}
+
+// The claims are written in terms of these definitions, which are never compiled.
+
+internal spec data Steps { count: Int }
+
+// Whether a row is a start, or links lead to it from one.
+internal spec fn is_reachable(links: [Link], starts: [Span], row: Int) -> Bool {
+  any steps: Steps { is_reachable_in(links, starts, row, steps.count) }
+}
+
+spec fn is_reachable_in(links: [Link], starts: [Span], row: Int, steps: Int) -> Bool {
+  decreases steps
+
+  if steps <= 0 {
+    return any span in starts { span.has(row) }
+  }
+
+  any link in links {
+    link.to.has(row) and is_reachable_in(links, starts, link.from, steps - 1)
+  }
+}
+
+// Whether a row is named, or a chain of ids leads from it to one that is.
+internal spec fn is_dependent(links: [Link], named: [Span], row: Int) -> Bool {
+  any steps: Steps { is_dependent_in(links, named, row, steps.count) }
+}
+
+spec fn is_dependent_in(links: [Link], named: [Span], row: Int, steps: Int) -> Bool {
+  decreases steps
+
+  if steps <= 0 {
+    return any span in named { span.has(row) }
+  }
+
+  any link in links {
+    link.is_id and link.from == row and is_dependent_in(links, named, link.to.start, steps - 1)
+  }
+}
+
+// Whether `reversed` has each id's link the other way round, and nothing else.
+spec fn reverses_ids(links: [Link], reversed: [Link]) -> Bool {
+  (every link in links {
+    not link.is_id or any back in reversed { back.reverses(link) }
+  })
+    and every back in reversed {
+      any link in links { link.is_id and back.reverses(link) }
+    }
+}
+
+spec fn Link.reverses(self, link: Link) -> Bool {
+  @from == link.to.start and @to.start == link.from and @to.end == link.from + 1
+}
+
+// Whether the starts are flagged, and so is all that a flagged row links to.
+internal spec fn is_closed(links: [Link], starts: [Span], flags: [Bool]) -> Bool {
+  (every span in starts { span.is_flagged(flags) })
+    and every link in links { link.is_followed(flags) }
+}
+
+internal spec fn links_fit(links: [Link], size: Int) -> Bool {
+  every link in links {
+    link.from < size
+      and link.to.end <= size
+      and (not link.is_id or link.to.end == link.to.start + 1)
+  }
+}
+
+internal spec fn spans_fit(spans: [Span], size: Int) -> Bool {
+  every span in spans { span.end <= size }
+}
+
+internal spec fn Span.has(self, row: Int) -> Bool { @start <= row < @end }
+
+internal spec fn Span.is_flagged(self, flags: [Bool]) -> Bool {
+  every row in @start..@end { row < flags.size and flags[row] }
+}
+
+spec fn Link.is_followed(self, flags: [Bool]) -> Bool {
+  @from < flags.size and (not flags[@from] or @to.is_flagged(flags))
+}
+
+spec fn are_flagged(rows: [Size], flags: [Bool]) -> Bool {
+  every row in rows { row < flags.size and flags[row] }
+}
+
+spec fn are_reachable(links: [Link], starts: [Span], flags: [Bool]) -> Bool {
+  every row, flag in flags {
+    if flag { is_reachable(links, starts, row) }
+  }
+}
+
+// Whether `found` is the position of the last link from `row` that comes before `end`.
+spec fn is_last_from(links: [Link], end: Int, row: Int, found: Size?) -> Bool {
+  (if found is some(last) {
+    last < end and last < links.size and links[last].from == row
+  } else {
+    true
+  })
+    and every at, link in links {
+      if at < end and link.from == row { found is some(last) and at <= last }
+    }
+}
+
+proof fn a_start_is_reachable(links: [Link], starts: [Span], at: Int) {
+  require 0 <= at < starts.size
+  claim every row in starts[at].start..starts[at].end { is_reachable(links, starts, row) } by {
+    is_reachable_by(links, starts, row, Steps { count: 0 })
+  }
+}
+
+proof fn a_link_leads_on(links: [Link], starts: [Span], at: Int) {
+  require 0 <= at < links.size, is_reachable(links, starts, links[at].from)
+  claim every row in links[at].to.start..links[at].to.end { is_reachable(links, starts, row) } by {
+    prove every steps: Steps {
+      if is_reachable_in(links, starts, links[at].from, steps.count) {
+        is_reachable(links, starts, row)
+      }
+    } by {
+      is_reachable_by(links, starts, row, Steps { count: max(steps.count, 0) + 1 })
+    }
+  }
+}
+
+proof fn is_reachable_by(links: [Link], starts: [Span], row: Int, steps: Steps) {
+  require is_reachable_in(links, starts, row, steps.count)
+  claim is_reachable(links, starts, row)
+}
+
+proof fn closed_flags_miss_nothing(links: [Link], starts: [Span], flags: [Bool]) {
+  require is_closed(links, starts, flags)
+  claim every row in 0..flags.size {
+    if is_reachable(links, starts, row) { flags[row] }
+  } by {
+    prove every steps: Steps {
+      if is_reachable_in(links, starts, row, steps.count) { flags[row] }
+    } by {
+      each_step_is_flagged(links, starts, flags, row, steps.count)
+    }
+  }
+}
+
+proof fn each_step_is_flagged(links: [Link], starts: [Span], flags: [Bool], row: Int, steps: Int) {
+  require is_closed(links, starts, flags), is_reachable_in(links, starts, row, steps)
+  decreases steps
+  claim 0 <= row < flags.size and flags[row]
+
+  if steps > 0 {
+    prove every link in links {
+      if is_reachable_in(links, starts, link.from, steps - 1) { flags[link.from] }
+    } by {
+      each_step_is_flagged(links, starts, flags, link.from, steps - 1)
+    }
+  }
+}
+
+proof fn dependents_are_reachable_backward(
+  links: [Link],
+  reversed: [Link],
+  named: [Span],
+  size: Int,
+) {
+  require reverses_ids(links, reversed)
+  claim every row in 0..size {
+    is_dependent(links, named, row) == is_reachable(reversed, named, row)
+  } by {
+    prove every steps: Steps {
+      is_dependent_in(links, named, row, steps.count)
+        == is_reachable_in(reversed, named, row, steps.count)
+    } by {
+      each_step_reverses(links, reversed, named, row, steps.count)
+    }
+  }
+}
+
+proof fn each_step_reverses(links: [Link], reversed: [Link], named: [Span], row: Int, steps: Int) {
+  require reverses_ids(links, reversed)
+  decreases steps
+  claim is_dependent_in(links, named, row, steps) == is_reachable_in(reversed, named, row, steps)
+
+  if steps > 0 {
+    prove every link in links {
+      is_dependent_in(links, named, link.to.start, steps - 1)
+        == is_reachable_in(reversed, named, link.to.start, steps - 1)
+    } by {
+      each_step_reverses(links, reversed, named, link.to.start, steps - 1)
+    }
+  }
 }
