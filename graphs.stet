@@ -75,15 +75,26 @@ pub fn Graph.follow<Tag, T: Owned, E>(
   if rows.size() != table.place.size { fail Refusal.wrong_size(table.place.size, rows.size()) }
   var added = List<Link>()
   for number, row in rows.items {
-    from = table.place.first_row + number
-    for reference in references(Id(number), row) {
-      if not reference.place.is_among(@places) { panic("a reference is to another graph's table") }
-      if reference.is_unknown() { fail reference.refusal() }
-      added.push(Link { from, to: reference.span(), is_id: reference.is_id })
-    }
+    @add_links(edit added, table.place.first_row + number, references(Id(number), row))
   }
 
   @links.append(added)
+}
+
+fn Graph.add_links(self, edit added: List<Link>, from: Size, held: [Reference]) fails Refusal {
+  require held.all(reference => reference.place.is_among(@places))
+  claim if held.first_where(reference => reference.end > reference.place.size) is some(first) {
+    fails Refusal.unknown_id(number, size) and number == first.end - 1 and size == first.place.size
+  } else {
+    succeeds and added == old added + links_from(from, held)
+  }
+
+  for done, reference in held {
+    invariant added == old added + links_from(from, held[..done])
+
+    if reference.is_unknown() { fail reference.refusal() }
+    added.push(Link { from, to: reference.span(), is_id: reference.is_id })
+  }
 }
 
 // Keeps the roots and all that a kept row refers to, by an id or a range, and removes the rest.
@@ -135,7 +146,7 @@ pub fn Removal.renumbering<Tag>(self, table: Table<Tag>) -> Renumbering<Tag, Tag
   require table.place.is_among(@places)
   claim never panics
   claim result.has_no_gaps() and result.merges_nothing() and result.keeps_order()
-  claim result.old_size() == table.place.size
+  claim result.old_size() == table.place.size and result.compacts()
   claim every number, kept in result.is_kept { kept == @is_kept[table.place.first_row + number] }
 
   start = table.place.first_row
@@ -166,13 +177,21 @@ fn Reference.span(self) -> Span {
 
 spec fn Place.end_row(self) -> Int { @first_row + @size }
 
-// The graph's rows that each reference stands for. One that's past any graph's end has none.
+// The graph's rows that a reference stands for. One that's past any graph's end has none.
+internal spec fn Reference.rows(self) -> Span {
+  start = @place.first_row + @start
+  end = @place.first_row + @end
+  if start <= end <= 1 << 56 { Span { start, end } } else { Span { start: 0, end: 0 } }
+}
+
 internal spec fn rows_in(references: [Reference]) -> List<Span> {
-  references.map(reference => {
-    start = reference.place.first_row + reference.start
-    end = reference.place.first_row + reference.end
-    if start <= end <= 1 << 56 { Span { start, end } } else { Span { start: 0, end: 0 } }
-  })
+  references.map(reference => reference.rows())
+}
+
+// The links for the references that one row holds.
+internal spec fn links_from(from: Int, references: [Reference]) -> List<Link> {
+  if not 0 <= from <= 1 << 56 { return [] }
+  references.map(reference => Link { from, to: reference.rows(), is_id: reference.is_id })
 }
 
 // Whether this is the lowest id to refuse in the earliest table that has one, and that table's

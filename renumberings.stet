@@ -45,7 +45,7 @@ internal fn shifting<From, To>(size: Size, offset: Size) -> Renumbering<From, To
 
 // Keeps the flagged items, in their order, and removes the rest.
 internal fn keeping<Tag>(take is_kept: List<Bool>) -> Renumbering<Tag, Tag> {
-  claim result.is_kept == old is_kept
+  claim result.is_kept == old is_kept and result.compacts()
   claim result.has_no_gaps() and result.merges_nothing() and result.keeps_order()
 
   var targets = List<Id<Tag>?>(), count: Size = 0
