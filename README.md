@@ -3,7 +3,8 @@
 A Stet package for tables that point into each other by number, as in a mesh or a compiler. Each
 table's indexes carry a type tag, so mixing them up doesn't compile. Removing, deduplicating,
 sorting or appending returns a *renumbering*, which says where every old index went. You compose
-renumberings, and apply them to whatever refers to the table.
+renumberings, and apply them to whatever refers to the table. It can also sweep away what nothing
+uses, or cascade a removal, across several tables.
 
 Add it to your project with `stet add PATH/TO/THIS/FOLDER local/typedvec`.
 
@@ -38,8 +39,8 @@ Oslo at 23 m, Lima at 154 m, Oslo at 23 m
 The stops at [1] were dangling.
 ```
 
-[demo/main.stet](demo/main.stet) is a larger example, which joins, cuts and sorts a mesh. Build it
-with `stet build demo/main.stet -o tmp/demo`.
+[demo/main.stet](demo/main.stet) is a larger example, which joins, cuts and sorts a mesh, and drops
+its unused vertices. Build it with `stet build demo/main.stet -o tmp/demo`.
 
 ## The calls
 
@@ -80,6 +81,77 @@ Apart from the sorts, a call takes time in proportion to the table, list or rang
 through, and `append` only goes through what it adds. On 20 million Ints, a removal takes about
 0.1 s, and a deduplication or a sort of what's left takes 1 to 2 s.
 
+## Sweeps and cascades
+
+A *sweep* keeps some roots and all that a kept row refers to, and removes the rest. A *cascade*
+removes some items and every row that holds the id of a removed one. Both go through any number of
+tables, and give an ordinary renumbering for each. No table changes until you apply those.
+
+```stet
+import local/typedvec { Graph, Id, Vector }
+
+data City {}
+data Road {}
+
+fn main() {
+  var names = Vector<City, Text>.new()
+  troy = names.push("Troy")
+  oslo = names.push("Oslo")
+  bern = names.push("Bern")
+  var ends = Vector<Road, List<Id<City>>>.new()
+  ends.push([troy, bern])
+  highway = ends.push([oslo, bern])
+
+  // Say which tables take part, and which references to follow.
+  var graph = Graph.new()
+  cities = graph.add(names)
+  roads = graph.add(ends)
+  graph.follow(roads, ends, (_, road) => cities.ids(road))
+
+  cascaded = graph.cascade([cities.id(troy)])
+  Console.print("Removing Troy would close the roads {cascaded.renumbering(roads).removed()}.")
+
+  swept = graph.sweep([roads.id(highway)])
+  moved = swept.renumbering(cities)
+  names.renumber(moved)
+  ends.renumber(swept.renumbering(roads))
+  for road in ends.ids() { typedvec.renumber_ids(edit ends.at(road), moved) }
+  Console.print("The sweep left {names.items.join(" and ")}, and the roads {ends.items}.")
+}
+```
+```text
+Removing Troy would close the roads [#0].
+The sweep left Oslo and Bern, and the roads [[#0, #1]].
+```
+
+| Call | What it does |
+|-|-|
+| `graph.add(rows)` | Has a table take part, and returns a `Table<Tag>` that stands for it in this graph. |
+| `table.id(id)`, `table.ids(ids)`, `table.range(range)` | Makes a `Reference` to that table, or for `ids` a list of them. One list can mix tables. |
+| `graph.follow(table, rows, (id, row) => references)` | Reads the references to follow from each row. Others keep nothing and remove nothing. |
+| `graph.sweep(roots)` | Returns a `Removal` of all that the roots don't lead to. A kept row's range keeps every item in it. |
+| `graph.cascade(named)` | Returns a `Removal` of the named items, and all that leads to them by ids. A row's range only shrinks. |
+| `removal.renumbering(table)` | Makes that table's renumbering, even if it lost nothing. Survivors keep their order. |
+
+Parallel tables count as one. `add` just one of them, and call `follow` with that `Table` for each
+one that holds references. A second `add` would make a separate table.
+
+A graph can answer many sweeps and cascades. Once the tables have changed, make a new graph, and
+use only the `Table`s that it returns.
+
+An id or a range past the end of its table is refused, even in a row that would go. Of several
+faults, you get the first in this order:
+
+1. Those in rows, from the `follow` that reads them. It refuses a parallel table of the wrong size,
+   and then goes through the rows in order. For each, it passes on your closure's failure, or
+   refuses the first bad reference in its list. A `follow` that fails adds no references.
+2. Those in the starts, from `sweep` or `cascade`. It takes the table that was added first, and
+   names the lowest id, so the order of the starts doesn't matter. A range counts as the id just
+   before its end.
+
+The time is in proportion to the rows plus the references, counting a range as its length. A chain
+of five million rows takes about 0.4 s and 400 MB, including making the graph.
+
 ## What's proved
 
 - After a removal, a deduplication, a merge, a sort or an append, an id reaches the same item as
@@ -95,13 +167,21 @@ through, and `append` only goes through what it adds. On 20 million Ints, a remo
   Otherwise its pieces hold just its survivors, in their old order, and none could be joined to
   the next.
 - The positions that are reported as dangling are exactly those of references to removed items.
+- A sweep keeps an item exactly if it's a root, or followed references lead to it from one.
+- A cascade removes an item exactly if you named it, or a chain of followed ids leads from it to one
+  that you named.
+- After either, survivors keep their order, and no followed id in a surviving row dangles. After a
+  sweep, each followed range in a surviving row that wasn't empty comes back whole, at its old size.
+- `follow` adds exactly the references that your closure returns. It, `sweep` and `cascade` fail
+  just if there's a fault, and name it in the order above. A `follow` that fails leaves the graph
+  as it was.
 - A call that fails leaves each table or list that it would have edited as it was. For
   `append_parallel`, that's both tables.
 - A refusal names a fault that's really there, with the right ids and sizes. An unknown id is the
   first such in its list.
-- No call in the two tables above panics by itself, unless it's given a negative size or memory runs
-  out. To rely on that, write `claim never panics` on your function. `must not panic` rejects most
-  of these calls, since it doesn't accept that proof.
+- No call in the two tables under "The calls" panics by itself, unless it's given a negative size or
+  memory runs out. To rely on that, write `claim never panics` on your function. `must not panic`
+  rejects most of these calls, since it doesn't accept that proof.
 
 The code is generic. Unless a line says otherwise, its proof is checked for items that are Ints,
 pairs of Ints or ids, and for the closures in [proved.stet](proved.stet), which only read. The
@@ -119,6 +199,11 @@ proofs assume that Stet's standard library, whose sorts and Map are used here, w
 - Every bulk change is tested in generated chains against a plain model. The chains follow the ids,
   ranges and parallel rows of the first table and of each appended one, and have calls that are
   refused. test/large.stet tries a million rows.
+- Sweeps and cascades are also tested against a slow model, on generated tables. Their speed is only
+  tested, by test/chains.stet, on five million rows and on half a million tables.
+- That a `Table` belongs to its graph is checked at run time, and only by its place and size. One
+  from another graph panics if those differ. If they're the same, it's taken for this graph's own,
+  even if its tag is different.
 - `at` and `slice` check at run time, and panic past the end of the table, as a List's index does.
   So does making an id from a negative number, making a range that ends before it starts, or giving
   `identity` or `grown_to` a negative size. Each of those panics is tested.
