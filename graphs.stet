@@ -52,6 +52,7 @@ pub fn Graph.new() -> Graph { Graph { places: [], row_count: 0, links: [] } }
 // Has a table take part. Of parallel tables, add just one, and use the result for them all.
 pub fn Graph.add<Tag, T: Owned>(edit self, rows: Vector<Tag, T>) -> Table<Tag> {
   claim result.place.size == rows.items.size and result.place.is_among(@places)
+  claim result.place.position == old @places.size
   claim @places == old @places + [result.place] and @links == old @links
 
   place = Place { position: @places.size, first_row: @row_count, size: rows.size() }
