@@ -90,9 +90,7 @@ fn Graph.add_links(self, edit added: List<Link>, from: Size, held: [Reference]) 
     succeeds and added == old added + links_from(from, held)
   }
 
-  for done, reference in held {
-    invariant added == old added + links_from(from, held[..done])
-
+  for reference in held {
     if reference.is_unknown() { fail reference.refusal() }
     added.push(Link { from, to: reference.span(), is_id: reference.is_id })
   }

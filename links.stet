@@ -19,11 +19,6 @@ internal fn reached(size: Size, links: [Link], starts: [Span]) -> List<Bool> {
   index = Index.of(size, links)
   var is_reached = List.filled(size, false), pending = List<Size>()
   for done, span in starts {
-    invariant is_reached.size == size and are_flagged(pending, is_reached)
-    invariant every row, flag in is_reached {
-      if flag { pending.has(row) and is_reachable(links, starts, row) }
-    }
-
     invariant every earlier in 0..done { starts[earlier].is_flagged(is_reached) }
 
     proof a_start_is_reachable(links, starts, done)
@@ -33,6 +28,8 @@ internal fn reached(size: Size, links: [Link], starts: [Span]) -> List<Bool> {
   while pending.pop() is some(row) {
     decreases pending.size + is_reached.count(flag => not flag)
     invariant is_reached.size == size and are_flagged(pending, is_reached)
+
+    // Only reachable rows are flagged, and once none is pending, no start or link has been missed.
     invariant are_reachable(links, starts, is_reached)
     invariant every span in starts { span.is_flagged(is_reached) }
     invariant every link in links { link.is_followed(is_reached) or pending.has(link.from) }
@@ -100,12 +97,6 @@ fn Index.of(size: Size, links: [Link]) -> Index {
   var last = List<Size?>.filled(size, none), previous = List<Size?>()
   previous.reserve(links.size)
   for at, link in links {
-    invariant last.size == size and previous.size == at
-    invariant every row, found in last { is_last_from(links, at, row, found) }
-    invariant every earlier, found in previous {
-      is_last_from(links, earlier, links[earlier].from, found)
-    }
-
     previous.push(last[link.from])
     last[link.from] = at
   }
@@ -244,9 +235,7 @@ spec fn is_last_from(links: [Link], end: Int, row: Int, found: Size?) -> Bool {
 
 proof fn a_start_is_reachable(links: [Link], starts: [Span], at: Int) {
   require 0 <= at < starts.size
-  claim every row in starts[at].start..starts[at].end { is_reachable(links, starts, row) } by {
-    is_reachable_by(links, starts, row, Steps { count: 0 })
-  }
+  claim every row in starts[at].start..starts[at].end { is_reachable(links, starts, row) }
 }
 
 proof fn a_link_leads_on(links: [Link], starts: [Span], at: Int) {

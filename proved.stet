@@ -434,14 +434,7 @@ pub proof fn each_reference_is_followed(
   )
 
   earlier = held[..held.size - 1]
-  if row < earlier.size {
-    each_reference_is_followed(table, earlier, row, at)
-  } else {
-    link = links_of(table.place.first_row, held)[links_of(table.place.first_row, earlier).size + at]
-    prove link.from == table.place.first_row + row
-      and link.to == held[row][at].rows()
-      and link.is_id == held[row][at].is_id
-  }
+  if row < earlier.size { each_reference_is_followed(table, earlier, row, at) }
 }
 
 // A followed reference in a row that survives isn't broken, whatever else the graph holds.
@@ -496,8 +489,5 @@ proof fn a_kept_run_stays_a_run(moved: Renumbering<B, B>, start: Int, end: Int) 
         == range_list(moved.kept_before(start), moved.kept_before(end))
   }
 
-  if start < end {
-    a_kept_run_stays_a_run(moved, start, end - 1)
-    prove range_list(start, end)[..end - start - 1] == range_list(start, end - 1)
-  }
+  if start < end { a_kept_run_stays_a_run(moved, start, end - 1) }
 }
