@@ -1,12 +1,12 @@
 # Notes
 
 ## Open questions about the spec
-- **Is it enough that a `Table` from another `Graph` is caught only by its place and size?** A graph
-  holds any number of tags, and Stet can't look one up by its type. So `graph.add` returns a tagged
-  `Table`, which checks each id and range as it compiles. But if two graphs have tables of the same
-  size in the same place, each takes the other's `Table` for its own, whatever the tag. That gets
-  round rule 1, as an id from a bare number does. Closing it would take a fixed number of tables, or
-  a port that gives each graph a number of its own.
+- **Should a cascade be refused if it only reaches a pinned item through a chain of ids?** Say that a
+  face is pinned, and I cascade from one of its corners. The ticket only says what happens if I name
+  the face. Removing it would break rule 11, keeping it without its corner rule 10, and keeping both
+  rule 9. So the cascade is refused, and names the face. A pinned item that I named comes first.
+- **Should a sweep also keep what a pinned item refers to?** The ticket only says that it keeps the
+  item. A pinned face without its corners would break rule 10, so a pin counts as a root.
 
 ## Rules that must always hold
 1. An index, a range or a renumbering for one table can't be used with a table of another tag.
@@ -19,11 +19,15 @@
 6. I'm told of every reference that now dangles, and of no other.
 7. A call that's refused changes nothing. I still have every table and list that I gave it, as it
    was.
-8. A sweep keeps an item exactly if it's a root, or followed references lead to it from one.
+8. A sweep keeps an item exactly if it's a root or is pinned, or followed references lead to it from
+   such an item.
 9. A cascade removes an item exactly if I named it, or a chain of followed ids leads from it to one
    that I named.
 10. After either, no followed id in a surviving row dangles. After a sweep, each followed range in a
     surviving row that wasn't empty comes back whole, with all of its items.
+11. No sweep or cascade removes a pinned item. A cascade that would have to is refused.
+12. With nothing pinned, a sweep or a cascade goes by its starts and the references alone, and is
+    refused only for a start that's past the end.
 
 ## Other rules
 - A renumbering that's applied twice, or skipped, is caught only if a size or an id no longer fits.
@@ -44,3 +48,6 @@
 - `sort` and `sort_by` put an item last if what they compare has a NaN in it, as (1, NaN) does.
 - A graph holds the sizes and references that it read. It doesn't see later changes to the tables.
 - Each `graph.add` adds a separate table, even if its tag is already there.
+- A `Table` from another graph is caught only by its place and size. If both match, it's taken for
+  this graph's own, whatever its tag. The owner accepts that limit on rule 1.
+- Pins belong to one graph. A new graph has none, and a copy has those that were made before it.
