@@ -5,12 +5,13 @@ import ./refusals { Refusal }
 import ./renumberings { Renumbering }
 import ./vectors { Vector }
 
-// The tables that take part in a clean-up, and the references to follow. It holds none of their
-// items, and doesn't see later changes to them, so make a new one once they've changed.
+// The tables that take part in a clean-up, the references to follow and the pins. It holds none of
+// the tables' items, and doesn't see later changes to them, so make a new one once they've changed.
 pub type Graph {
   internal readonly places: List<Place>,
   internal readonly row_count: Size,
   internal readonly links: List<Link>,
+  internal readonly pins: List<Span>,
 }
   claim links_fit(@links, @row_count) and every place in @places { place.end_row() <= @row_count }
   // No two tables share a row.
@@ -47,7 +48,7 @@ pub fn Table.range(self, range: Range<Tag>) -> Reference {
   Reference { place: @place, start: range.start.number, end: range.end.number, is_id: false }
 }
 
-pub fn Graph.new() -> Graph { Graph { places: [], row_count: 0, links: [] } }
+pub fn Graph.new() -> Graph { Graph { places: [], row_count: 0, links: [], pins: [] } }
 
 // Has a table take part. Of parallel tables, add just one, and use the result for them all.
 pub fn Graph.add<Tag, T: Owned>(edit self, rows: Vector<Tag, T>) -> Table<Tag> {
@@ -96,7 +97,16 @@ fn Graph.add_links(self, edit added: List<Link>, from: Size, held: [Reference]) 
   }
 }
 
-// Keeps the roots and all that a kept row refers to, by an id or a range, and removes the rest.
+// Has every later sweep and cascade leave these items alone, as well as those of earlier calls. If
+// any is past the end of its table, it pins none of them.
+pub fn Graph.pin(edit self, items: [Reference]) fails Refusal {
+  require items.all(item => item.place.is_among(@places))
+
+  @pins.append(spans_of(items))
+}
+
+// Keeps the roots, the pinned items and all that a kept row refers to, by an id or a range, and
+// removes the rest.
 pub fn Graph.sweep(self, roots: [Reference]) -> Removal fails Refusal {
   require roots.all(root => root.place.is_among(@places))
   claim never panics
@@ -108,11 +118,13 @@ pub fn Graph.sweep(self, roots: [Reference]) -> Removal fails Refusal {
   claim if succeeds {
     result.places == @places
       and result.is_kept.size == @row_count
-      and is_closed(@links, rows_in(roots), result.is_kept)
-      and every row, kept in result.is_kept { kept == is_reachable(@links, rows_in(roots), row) }
+      and is_closed(@links, rows_in(roots) + @pins, result.is_kept)
+      and every row, kept in result.is_kept {
+        kept == is_reachable(@links, rows_in(roots) + @pins, row)
+      }
   }
 
-  Removal { places: @places, is_kept: reached(@row_count, @links, spans_of(roots)) }
+  Removal { places: @places, is_kept: reached(@row_count, @links, spans_of(roots) + @pins) }
 }
 
 // Removes the named items, and each row that holds the id of a removed one. A range only shrinks.

@@ -122,3 +122,5 @@ mixup 'graph.follow(face_table, %, (_, _) => [])' faces vertices types-differ
 mixup 'graph.follow(face_table, faces, (id, _) => [%.id(id)])' face_table vertex_table
 mixup '%.renumber(graph.sweep([]).renumbering(face_table))' faces vertices
 mixup '%.renumber(graph.cascade([]).renumbering(face_table))' faces vertices
+mixup 'graph.pin([vertex_table.id(%)])' vertex face
+mixup 'graph.pin([vertex_table.range(%.ids())])' vertices faces

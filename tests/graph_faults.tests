@@ -39,7 +39,7 @@ test "of several faults in rows, the first row's first is named" {
   expect graph_of(lists_of([[0], [1, 8, 5], [4]])) fails Refusal.unknown_id(8, 3)
 }
 
-test "of several faulty starts, the lowest id in the earliest table is named, in any order" {
+test "of several bad starts or pins, the lowest id in the earliest table is named, in any order" {
   var graph = Graph.new()
   early = graph.add(words_of("ash elm"))
   late = graph.add(words_of("oak"))
@@ -47,6 +47,7 @@ test "of several faulty starts, the lowest id in the earliest table is named, in
   for at in 0..3 { starts.swap(at, each(at..4)) }
   expect graph.sweep(starts) fails Refusal.unknown_id(5, 2)
   expect graph.cascade(starts) fails Refusal.unknown_id(5, 2)
+  expect graph.pin(starts) fails Refusal.unknown_id(5, 2)
 }
 
 test "a parallel table of another size is refused, ahead of its references" {

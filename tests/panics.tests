@@ -61,6 +61,11 @@ test "a graph panics on another graph's table, if it differs in place or size" {
     _ = graph.cascade([table.id(Id(0))]) catch _ {}
   }) == is_wrong
 
+  expect does_panic(() => {
+    var changed = copy graph
+    changed.pin([table.id(Id(0))]) catch _ {}
+  }) == is_wrong
+
   swept = graph.sweep([])
   expect does_panic(() => { _ = swept.renumbering(table) }) == is_wrong
 
