@@ -128,6 +128,7 @@ pub fn Graph.sweep(self, roots: [Reference]) -> Removal fails Refusal {
 }
 
 // Removes the named items, and each row that holds the id of a removed one. A range only shrinks.
+// It's refused if any of those is pinned, since sparing a row would leave its id dangling.
 pub fn Graph.cascade(self, named: [Reference]) -> Removal fails Refusal {
   require named.all(start => start.place.is_among(@places))
   claim never panics
@@ -148,8 +149,21 @@ pub fn Graph.cascade(self, named: [Reference]) -> Removal fails Refusal {
     }
   }
 
-  is_removed = dependents(@row_count, @links, spans_of(named))
+  named_rows = spans_of(named)
+  is_removed = dependents(@row_count, @links, named_rows)
+  if links.lowest_flagged(@pins, is_removed) is some(lowest) {
+    // The refusal is for a pinned item that was named, if there is one.
+    is_named = links.covered(@row_count, named_rows)
+    fail @pin_refusal(links.lowest_flagged(@pins, is_named) else lowest)
+  }
+
   Removal { places: @places, is_kept: is_removed.map(removed => not removed) }
+}
+
+fn Graph.pin_refusal(self, row: Size) -> Refusal {
+  place = @places.first_where(each_place => row < each_place.first_row + each_place.size)
+    else panic("each pinned row is in a table")
+  :pinned(row - place.first_row, place.position)
 }
 
 // Returns the renumbering to apply to a table, to those parallel to it and to what refers to it.

@@ -131,6 +131,28 @@ fn to_holders(links: [Link]) -> List<Link> {
   })
 }
 
+// Flags each of `size` rows that's in any of the spans.
+internal fn covered(size: Size, spans: [Span]) -> List<Bool> {
+  var flags = List.filled(size, false)
+  for span in spans {
+    for row in span.start..span.end { flags[row] = true }
+  }
+
+  flags
+}
+
+// Returns the lowest row that's both flagged and in any of the spans.
+internal fn lowest_flagged(spans: [Span], flags: [Bool]) -> Size? {
+  var lowest: Size? = none
+  for span in spans {
+    for row in span.start..span.end {
+      if flags[row] { lowest = min(row, lowest else row) }
+    }
+  }
+
+  lowest
+}
+
 // The claims are written in terms of these definitions, which are never compiled.
 
 internal spec data Steps { count: Int }

@@ -16,6 +16,8 @@ pub type Refusal =
   | not_an_append
   // The references at these positions in a list are to items that were removed.
   | dangling(positions: List<Int>)
+  // A cascade would remove a pinned item. A graph's tables count from 0, as they were added.
+  | pinned(number: Size, table: Size)
 
 Refusal is Shown {
   fn text(self) -> Text {
@@ -27,6 +29,7 @@ Refusal is Shown {
       :unfilled(count) => "the renumbering leaves {count.with_noun("place", "places")} with no item"
       :not_an_append => "the renumbering does more than append a table"
       :dangling(positions) => "{positions.size.with_noun("reference", "references")} would dangle"
+      :pinned(number, table) => "#{number} is pinned in table {table}"
     }
   }
 }

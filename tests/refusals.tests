@@ -11,6 +11,7 @@ test message {
   :unfilled(1)        => "the renumbering leaves 1 place with no item"
   :not_an_append      => "the renumbering does more than append a table"
   :dangling([0, 5])   => "2 references would dangle"
+  :pinned(2, 0)       => "#2 is pinned in table 0"
 }
 
 // Takes a table of 3 to one of 2. In these tests, each number that a refusal could report by
