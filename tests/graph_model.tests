@@ -1,6 +1,6 @@
 // Compares sweeps and cascades of generated tables with a slow model, which goes over every
 // reference again until nothing changes.
-import typedvec { Graph, Id, Reference, Renumbering, Table, Vector }
+import typedvec { Graph, Id, Reference, Refusal, Renumbering, Table, Vector }
 import ./helpers { Word, range_of }
 
 type TableSize = Int where 0 <= it <= 5
@@ -60,6 +60,15 @@ fn removed_by_cascade(all_held: [Held], named: [Target]) -> Set<Item> {
   }
 }
 
+// A pinned item that's named comes first, then the earliest table, and then the lowest id.
+fn refusal_of_cascade(all_held: [Held], named: [Target], pins: [Target]) -> Refusal? {
+  named_items = named.flat_map(start => start.items())
+  removed = removed_by_cascade(all_held, named)
+  at_risk = pins.flat_map(pin => pin.items()).filter(item => removed.has(item))
+  first = try at_risk.min_by(item => (not named_items.has(item), item.table, item.number))
+  Refusal.pinned(first.number, first.table)
+}
+
 // Follows the references of each table, and then those of a table that's parallel to it.
 fn graph_of(all_rows: [Vector<Word, Item>], all_held: [Held]) -> (Graph, List<Table<Word>>) {
   var graph = Graph.new()
@@ -92,6 +101,7 @@ test "sweeps and cascades match the model, and break no reference that survives"
   sizes: Sizes,
   held_picks: HeldPicks,
   start_picks: Picks,
+  pin_picks: Picks,
 ) {
   all_rows = List.filled_by(sizes.size, table => {
     Vector<Word, Item>.of(List.filled_by(sizes[table], number => Item { table, number }))
@@ -105,28 +115,42 @@ test "sweeps and cascades match the model, and break no reference that survives"
   })
 
   starts = start_picks.map(pick => target_of(pick, sizes))
+  pins = pin_picks.map(pick => target_of(pick, sizes))
+  for count in 0..=pins.size { check_clean_ups(all_rows, all_held, starts, pins[..count]) }
+}
 
-  (graph, tables) = graph_of(all_rows, all_held)
+fn check_clean_ups(
+  all_rows: [Vector<Word, Item>],
+  all_held: [Held],
+  starts: [Target],
+  pins: [Target],
+) {
+  var (graph, tables) = graph_of(all_rows, all_held)
+  for pin in pins { graph.pin([pin.reference(tables)]) }
   references = starts.map(start => start.reference(tables))
+
   sweep = graph.sweep(references)
-  cascade = graph.cascade(references)
   swept = tables.map(table => sweep.renumbering(table))
-  cascaded = tables.map(table => cascade.renumbering(table))
-
-  kept = kept_by_sweep(all_held, starts)
-  removed = removed_by_cascade(all_held, starts)
+  kept = kept_by_sweep(all_held, starts + pins)
   expect swept == all_rows.map(rows => removal_of(rows, item => kept.has(item)))
-  expect cascaded == all_rows.map(rows => removal_of(rows, item => not removed.has(item)))
-
-  for target in surviving_targets(all_held, cascaded) {
-    if target.is_id {
-      expect cascaded[target.table].apply(Id(target.start)) is not none
-    }
-  }
-
   for target in surviving_targets(all_held, swept) {
     range = range_of<Word>(target.start, target.end)
     if range.is_empty() { continue }
     expect swept[target.table].apply_to_range(range) is :whole(left) and left.size() == range.size()
+  }
+
+  if refusal_of_cascade(all_held, starts, pins) is some(refusal) {
+    expect graph.cascade(references) fails refusal
+    return
+  }
+
+  cascade = graph.cascade(references)
+  cascaded = tables.map(table => cascade.renumbering(table))
+  removed = removed_by_cascade(all_held, starts)
+  expect cascaded == all_rows.map(rows => removal_of(rows, item => not removed.has(item)))
+  for target in surviving_targets(all_held, cascaded) {
+    if target.is_id {
+      expect cascaded[target.table].apply(Id(target.start)) is not none
+    }
   }
 }
