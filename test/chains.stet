@@ -1,6 +1,6 @@
-// Sweeps and cascades along very long chains, checks the answers, and prints how long each took. An
-// argument sets the number of rows.
-import typedvec { Graph, Id, Table, Vector }
+// Sweeps and cascades along very long chains and among very many pins, checks the answers, and
+// prints how long each took. An argument sets the number of rows.
+import typedvec { Graph, Id, Refusal, Renumbering, Table, Vector }
 
 data Row {}
 data Wrong { what: Text }
@@ -56,6 +56,37 @@ fn is_right_across_tables(count: Size) -> Bool {
     and tables.all(table => cascaded.renumbering(table).new_size() == 0)
 }
 
+// Pins each even row, one call at a time, and then cleans up all the others both ways.
+fn is_right_with_many_pins(size: Size) -> Bool {
+  rows = Vector<Row, u8>.of(List.filled(size, u8(0)))
+  var graph = Graph.new()
+  table = graph.add(rows)
+  for number in 0..size by 2 { graph.pin([table.id(Id(number))]) }
+
+  odd_rows = List.filled_by(size / 2, half => table.id(Id(2 * half + 1)))
+  keeps_just_even_rows(graph.sweep([]).renumbering(table), size)
+    and keeps_just_even_rows(graph.cascade(odd_rows).renumbering(table), size)
+}
+
+fn keeps_just_even_rows(moved: Renumbering<Row, Row>, size: Size) -> Bool {
+  for number in 0..size by 2 {
+    if moved.apply(Id(number))?.number != number / 2 { return false }
+  }
+
+  moved.new_size() == size.ceil_div(2)
+}
+
+// Each table has one row, which is pinned. They're all named, with the one to refuse last.
+fn is_refused_across_tables(count: Size) -> Bool {
+  rows = Vector<Row, u8>.of([0])
+  var graph = Graph.new()
+  items = List.filled_by(count, _ => graph.add(rows).id(Id(0))).reversed()
+  for item in items { graph.pin([item]) }
+
+  _ = graph.cascade(items) catch refusal { return refusal == Refusal.pinned(0, 0) }
+  false
+}
+
 fn main() {
   size = match Env.args() {
     [] => 5_000_000
@@ -66,4 +97,10 @@ fn main() {
   check_chain(size, -1, Id(size - 1), Id(0))
   check_chain(size, 1, Id(0), Id(size - 1))
   verify_in_time("both, across {size / 10} tables", size, () => is_right_across_tables(size / 10))
+  verify_in_time("both, with each even row pinned", size, () => is_right_with_many_pins(size))
+  verify_in_time(
+    "refusal, across {size / 10} tables",
+    size,
+    () => is_refused_across_tables(size / 10),
+  )
 }
