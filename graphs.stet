@@ -1,6 +1,9 @@
 // Works out which rows of several tables to remove, by following the references between them.
 import ./ids { Id, Range }
-import ./links { Link, Span, dependents, is_closed, is_dependent, is_reachable, links_fit, reached }
+import ./links {
+  Link, Span, covers, dependents, is_closed, is_dependent, is_reachable, links_fit, reached,
+  spans_fit,
+}
 import ./refusals { Refusal }
 import ./renumberings { Renumbering }
 import ./vectors { Vector }
@@ -17,6 +20,11 @@ pub type Graph {
   // No two tables share a row.
   claim every later, place in @places {
     every earlier in 0..later { @places[earlier].end_row() <= place.first_row }
+  }
+  // Each pinned row is in a table, since the tables leave no rows between them.
+  claim spans_fit(@pins, @row_count) and @row_count == rows_before(@places, @places.size)
+  claim every at, place in @places {
+    place.position == at and place.first_row == rows_before(@places, at)
   }
 
 // Where a table is in its graph, which numbers the rows of one table after those of another.
@@ -48,13 +56,17 @@ pub fn Table.range(self, range: Range<Tag>) -> Reference {
   Reference { place: @place, start: range.start.number, end: range.end.number, is_id: false }
 }
 
-pub fn Graph.new() -> Graph { Graph { places: [], row_count: 0, links: [], pins: [] } }
+pub fn Graph.new() -> Graph {
+  claim result.places.is_empty() and result.links.is_empty() and result.pins.is_empty()
+
+  Graph { places: [], row_count: 0, links: [], pins: [] }
+}
 
 // Has a table take part. Of parallel tables, add just one, and use the result for them all.
 pub fn Graph.add<Tag, T: Owned>(edit self, rows: Vector<Tag, T>) -> Table<Tag> {
   claim result.place.size == rows.items.size and result.place.is_among(@places)
   claim result.place.position == old @places.size
-  claim @places == old @places + [result.place] and @links == old @links
+  claim @places == old @places + [result.place] and @links == old @links and @pins == old @pins
 
   place = Place { position: @places.size, first_row: @row_count, size: rows.size() }
   @places.push(place)
@@ -71,7 +83,7 @@ pub fn Graph.follow<Tag, T: Owned, E>(
   references: fn(Id<Tag>, T) -> List<Reference> fails E,
 ) fails Refusal | E {
   require table.place.is_among(@places)
-  claim @places == old @places and @row_count == old @row_count
+  claim @places == old @places and @row_count == old @row_count and @pins == old @pins
   claim if fails { @links == old @links }
 
   if rows.size() != table.place.size { fail Refusal.wrong_size(table.place.size, rows.size()) }
@@ -101,6 +113,14 @@ fn Graph.add_links(self, edit added: List<Link>, from: Size, held: [Reference]) 
 // any is past the end of its table, it pins none of them.
 pub fn Graph.pin(edit self, items: [Reference]) fails Refusal {
   require items.all(item => item.place.is_among(@places))
+  claim never panics
+  claim fails == any item in items { item.end > item.place.size }
+  claim if fails {
+    fails Refusal.unknown_id(number, size) and is_lowest_unknown(number, size, items)
+  }
+
+  claim @pins == if succeeds { old @pins + rows_in(items) } else { old @pins }
+  claim @places == old @places and @row_count == old @row_count and @links == old @links
 
   @pins.append(spans_of(items))
 }
@@ -124,6 +144,10 @@ pub fn Graph.sweep(self, roots: [Reference]) -> Removal fails Refusal {
       }
   }
 
+  claim if succeeds {
+    every pin in @pins { pin.is_flagged(result.is_kept) }
+  }
+
   Removal { places: @places, is_kept: reached(@row_count, @links, spans_of(roots) + @pins) }
 }
 
@@ -132,9 +156,15 @@ pub fn Graph.sweep(self, roots: [Reference]) -> Removal fails Refusal {
 pub fn Graph.cascade(self, named: [Reference]) -> Removal fails Refusal {
   require named.all(start => start.place.is_among(@places))
   claim never panics
-  claim fails == any start in named { start.end > start.place.size }
-  claim if fails {
+  claim if any start in named { start.end > start.place.size } {
     fails Refusal.unknown_id(number, size) and is_lowest_unknown(number, size, named)
+  } else if @is_blocked(rows_in(named)) {
+    fails Refusal.pinned(number, table)
+      and table < @places.size
+      and number < @places[table].size
+      and @is_first_to_block(rows_in(named), @places[table].first_row + number)
+  } else {
+    succeeds
   }
 
   claim if succeeds {
@@ -149,6 +179,10 @@ pub fn Graph.cascade(self, named: [Reference]) -> Removal fails Refusal {
     }
   }
 
+  claim if succeeds {
+    every pin in @pins { pin.is_flagged(result.is_kept) }
+  }
+
   named_rows = spans_of(named)
   is_removed = dependents(@row_count, @links, named_rows)
   if links.lowest_flagged(@pins, is_removed) is some(lowest) {
@@ -161,6 +195,13 @@ pub fn Graph.cascade(self, named: [Reference]) -> Removal fails Refusal {
 }
 
 fn Graph.pin_refusal(self, row: Size) -> Refusal {
+  proved require row < @row_count
+  claim never panics
+  claim result is :pinned(number, table)
+    and table < @places.size
+    and number < @places[table].size
+    and @places[table].first_row + number == row
+
   place = @places.first_where(each_place => row < each_place.first_row + each_place.size)
     else panic("each pinned row is in a table")
   :pinned(row - place.first_row, place.position)
@@ -201,6 +242,30 @@ fn Reference.span(self) -> Span {
 // The claims are written in terms of these definitions, which are never compiled.
 
 spec fn Place.end_row(self) -> Int { @first_row + @size }
+
+spec fn rows_before(places: [Place], position: Int) -> Int {
+  if 0 < position <= places.size { places[position - 1].end_row() } else { 0 }
+}
+
+// Whether a row is pinned, and a cascade from the named rows would have to remove it.
+spec fn Graph.blocks(self, named: [Span], row: Int) -> Bool {
+  covers(@pins, row) and is_dependent(@links, named, row)
+}
+
+internal spec fn Graph.is_blocked(self, named: [Span]) -> Bool {
+  any row in 0..@row_count { @blocks(named, row) }
+}
+
+// Whether this is the lowest pinned row that's named, or if none is, the lowest that blocks.
+spec fn Graph.is_first_to_block(self, named: [Span], row: Int) -> Bool {
+  @blocks(named, row) and every other in 0..@row_count {
+    if covers(@pins, other) and covers(named, other) {
+      covers(named, row) and row <= other
+    } else if @blocks(named, other) {
+      covers(named, row) or row <= other
+    }
+  }
+}
 
 // The graph's rows that a reference stands for. One that's past any graph's end has none.
 internal spec fn Reference.rows(self) -> Span {

@@ -133,6 +133,10 @@ fn to_holders(links: [Link]) -> List<Link> {
 
 // Flags each of `size` rows that's in any of the spans.
 internal fn covered(size: Size, spans: [Span]) -> List<Bool> {
+  proved require spans_fit(spans, size)
+  claim never panics
+  claim result.size == size and every row, flag in result { flag == covers(spans, row) }
+
   var flags = List.filled(size, false)
   for span in spans {
     for row in span.start..span.end { flags[row] = true }
@@ -143,6 +147,13 @@ internal fn covered(size: Size, spans: [Span]) -> List<Bool> {
 
 // Returns the lowest row that's both flagged and in any of the spans.
 internal fn lowest_flagged(spans: [Span], flags: [Bool]) -> Size? {
+  proved require spans_fit(spans, flags.size)
+  claim never panics
+  claim if result is some(row) { row < flags.size and flags[row] and covers(spans, row) }
+  claim every row, flag in flags {
+    if flag and covers(spans, row) { result is some(found) and found <= row }
+  }
+
   var lowest: Size? = none
   for span in spans {
     for row in span.start..span.end {
@@ -224,6 +235,10 @@ internal spec fn spans_fit(spans: [Span], size: Int) -> Bool {
 }
 
 internal spec fn Span.has(self, row: Int) -> Bool { @start <= row < @end }
+
+internal spec fn covers(spans: [Span], row: Int) -> Bool {
+  any span in spans { span.has(row) }
+}
 
 internal spec fn Span.is_flagged(self, flags: [Bool]) -> Bool {
   every row in @start..@end { row < flags.size and flags[row] }

@@ -1,8 +1,8 @@
 // The package's laws, each stated on a function that makes the real calls. This file is only here
 // for its proofs, and the package's users can't import it.
-import ./graphs { Graph, Reference, Table, rows_in }
+import ./graphs { Graph, Reference, Removal, Table, rows_in }
 import ./ids { Id, Range }
-import ./links { Link }
+import ./links { Link, is_dependent, is_reachable }
 import ./refusals { Refusal, is_first_unknown }
 import ./renumberings { Renumbering }
 import ./survivors { Survivors, are_maximal, numbers_in }
@@ -451,7 +451,11 @@ pub fn no_followed_id_dangles(
   require holder.number < holders.place.size, target.number < targets.place.size
   require starts.all(start => start.end <= start.place.size)
   claim if is_followed(graph.links, holders.place.first_row + holder.number, targets.id(target)) {
-    succeeds and result
+    if is_sweep or not graph.is_blocked(rows_in(starts)) {
+      succeeds and result
+    } else {
+      fails Refusal.pinned(_, _)
+    }
   }
 
   removal = if is_sweep { graph.sweep(starts) } else { graph.cascade(starts) }
@@ -490,4 +494,62 @@ proof fn a_kept_run_stays_a_run(moved: Renumbering<B, B>, start: Int, end: Int) 
   }
 
   if start < end { a_kept_run_stays_a_run(moved, start, end - 1) }
+}
+
+// A pinned item outlasts every clean-up, whatever else is pinned before or after it.
+
+spec fn names(references: [Reference], table: Table<A>, id: Id<A>) -> Bool {
+  any reference in references {
+    reference.place == table.place and reference.start <= id.number < reference.end
+  }
+}
+
+pub fn no_pinned_item_is_removed(
+  edit graph: Graph,
+  pins: [Reference],
+  later_pins: [Reference],
+  starts: [Reference],
+  is_sweep: Bool,
+  table: Table<A>,
+  id: Id<A>,
+) -> Id<A>? {
+  require pins.all(pin => pin.place.is_among(graph.places))
+  require later_pins.all(pin => pin.place.is_among(graph.places))
+  claim if succeeds and names(pins, table, id) { result is not none }
+
+  graph.pin(pins)
+  graph.pin(later_pins) catch _ {}
+  removal = if is_sweep { graph.sweep(starts) } else { graph.cascade(starts) }
+  removal.renumbering(table).apply(id)
+}
+
+pub fn naming_a_pinned_item_is_refused(edit graph: Graph, table: Table<A>, id: Id<A>) {
+  require table.place.is_among(graph.places), id.number < table.place.size
+  claim fails Refusal.pinned(number, position)
+    and number == id.number
+    and position == table.place.position
+
+  graph.pin([table.id(id)])
+  _ = graph.cascade([table.id(id)])
+}
+
+// With nothing pinned, the starts and the links alone decide.
+pub fn without_pins_only_starts_count(
+  graph: Graph,
+  starts: [Reference],
+  is_sweep: Bool,
+) -> Removal {
+  require graph.pins.is_empty()
+  claim fails == any start in starts { start.end > start.place.size }
+  claim if succeeds {
+    every row, kept in result.is_kept {
+      if is_sweep {
+        kept == is_reachable(graph.links, rows_in(starts), row)
+      } else {
+        kept != is_dependent(graph.links, rows_in(starts), row)
+      }
+    }
+  }
+
+  if is_sweep { graph.sweep(starts) } else { graph.cascade(starts) }
 }
