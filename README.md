@@ -4,7 +4,7 @@ A Stet package for tables that point into each other by number, as in a mesh or 
 table's indexes carry a type tag, so mixing them up doesn't compile. Removing, deduplicating,
 sorting or appending returns a *renumbering*, which says where every old index went. You compose
 renumberings, and apply them to whatever refers to the table. It can also sweep away what nothing
-uses, or cascade a removal, across several tables.
+uses, or cascade a removal, across several tables, and leave alone the items that you pin.
 
 Add it to your project with `stet add PATH/TO/THIS/FOLDER local/typedvec`.
 
@@ -87,6 +87,10 @@ A *sweep* keeps some roots and all that a kept row refers to, and removes the re
 removes some items and every row that holds the id of a removed one. Both go through any number of
 tables, and give an ordinary renumbering for each. No table changes until you apply those.
 
+**Use a `Table` only with the `Graph` that returned it.** One from another graph compiles, and is
+caught only by its place and size. It panics if those differ. If they match, it's silently taken for
+this graph's own, even with another tag, so you could pin or remove the wrong table's items.
+
 ```stet
 import local/typedvec { Graph, Id, Vector }
 
@@ -129,8 +133,9 @@ The sweep left Oslo and Bern, and the roads [[#0, #1]].
 | `graph.add(rows)` | Has a table take part, and returns a `Table<Tag>` that stands for it in this graph. |
 | `table.id(id)`, `table.ids(ids)`, `table.range(range)` | Makes a `Reference` to that table, or for `ids` a list of them. One list can mix tables. |
 | `graph.follow(table, rows, (id, row) => references)` | Reads the references to follow from each row. Others keep nothing and remove nothing. |
-| `graph.sweep(roots)` | Returns a `Removal` of all that the roots don't lead to. A kept row's range keeps every item in it. |
-| `graph.cascade(named)` | Returns a `Removal` of the named items, and all that leads to them by ids. A row's range only shrinks. |
+| `graph.pin(items)` | Has this graph's later sweeps and cascades leave those items alone. See [Pins](#pins). |
+| `graph.sweep(roots)` | Returns a `Removal` of all that the roots and pins don't lead to. A kept row's range keeps every item in it. |
+| `graph.cascade(named)` | Returns a `Removal` of the named items, and all that leads to them by ids. A row's range only shrinks. It's refused if any of them is pinned. |
 | `removal.renumbering(table)` | Makes that table's renumbering, even if it lost nothing. Survivors keep their order. |
 
 Parallel tables count as one. `add` just one of them, and call `follow` with that `Table` for each
@@ -147,10 +152,52 @@ faults, you get the first in this order:
    refuses the first bad reference in its list. A `follow` that fails adds no references.
 2. Those in the starts, from `sweep` or `cascade`. It takes the table that was added first, and
    names the lowest id, so the order of the starts doesn't matter. A range counts as the id just
-   before its end.
+   before its end. `pin` refuses its items in the same way, and then pins none of them.
+3. A pinned item that a `cascade` would remove.
 
-The time is in proportion to the rows plus the references, counting a range as its length. A chain
+The time is in proportion to the rows, references and pins, counting a range as its length. A chain
 of five million rows takes about 0.4 s and 400 MB, including making the graph.
+
+### Pins
+
+Pin what has to outlast every clean-up, such as a default material or a program's entry point.
+
+```stet
+import local/typedvec { Graph, Vector }
+
+data Material {}
+
+fn main() {
+  var names = Vector<Material, Text>.new()
+  names.push("brass")
+  plain = names.push("plain")
+
+  var graph = Graph.new()
+  materials = graph.add(names)
+  graph.pin([materials.id(plain)])
+
+  _ = graph.cascade([materials.range(names.ids())]) catch refusal { Console.print("{refusal}") }
+  names.renumber(graph.sweep([]).renumbering(materials))
+  Console.print("The sweep left {names.items.join(" and ")}.")
+}
+```
+```text
+#1 is pinned in table 0
+The sweep left plain.
+```
+
+- You can pin ids and ranges in any of a graph's tables, before or after `follow`. A range pins each
+  item in it. Pins add up, their order and repeats make no difference, and there's no way to unpin.
+- A sweep treats a pinned item as a root, so it also keeps all that the item refers to.
+- A cascade is refused with `:pinned(number, table)` if you name a pinned item, by its id or within
+  a range. Tables count from 0, in the order that you added them. Of several, it names the lowest id
+  in the earliest table.
+- If you name none, but a chain of followed ids leads from a pinned row to an item that you did
+  name, the cascade is refused in the same way. That row could neither go, nor stay without
+  dangling. A pinned row's range can still shrink, so pin its items too if they have to stay.
+- Pins don't change a `Removal` that you already have, or affect what you do to a table directly.
+- Pins belong to their graph. When the tables have changed and you make a new graph, pin the items
+  again, by their new ids.
 
 ## What's proved
 
@@ -167,14 +214,20 @@ of five million rows takes about 0.4 s and 400 MB, including making the graph.
   Otherwise its pieces hold just its survivors, in their old order, and none could be joined to
   the next.
 - The positions that are reported as dangling are exactly those of references to removed items.
-- A sweep keeps an item exactly if it's a root, or followed references lead to it from one.
+- A sweep keeps an item exactly if it's a root or is pinned, or followed references lead to it from
+  such an item.
 - A cascade removes an item exactly if you named it, or a chain of followed ids leads from it to one
   that you named.
 - After either, survivors keep their order, and no followed id in a surviving row dangles. After a
   sweep, each followed range in a surviving row that wasn't empty comes back whole, at its old size.
-- `follow` adds exactly the references that your closure returns. It, `sweep` and `cascade` fail
-  just if there's a fault, and name it in the order above. A `follow` that fails leaves the graph
-  as it was.
+- No sweep or cascade removes a pinned item. A cascade from valid starts is refused exactly if it
+  would have to, and names the item that "Pins" says. With nothing pinned, the starts and the
+  references alone decide what goes.
+- A new graph has no pins. `pin` adds exactly those that you give it, and `add` and `follow` leave
+  them as they are.
+- `follow` adds exactly the references that your closure returns. It, `pin`, `sweep` and `cascade`
+  fail just if there's a fault, and name it in the order above. A `follow` or a `pin` that fails
+  leaves the graph as it was.
 - A call that fails leaves each table or list that it would have edited as it was. For
   `append_parallel`, that's both tables.
 - A refusal names a fault that's really there, with the right ids and sizes. An unknown id is the
@@ -199,8 +252,9 @@ proofs assume that Stet's standard library, whose sorts and Map are used here, w
 - Every bulk change is tested in generated chains against a plain model. The chains follow the ids,
   ranges and parallel rows of the first table and of each appended one, and have calls that are
   refused. test/large.stet tries a million rows.
-- Sweeps and cascades are also tested against a slow model, on generated tables. Their speed is only
-  tested, by test/chains.stet, on five million rows and on half a million tables.
+- Sweeps and cascades are also tested against a slow model, on generated tables and pins. Their
+  speed is only tested, by test/chains.stet, on five million rows, with 2,500,000 pins and on half a
+  million tables.
 - That a `Table` belongs to its graph is checked at run time, and only by its place and size. One
   from another graph panics if those differ. If they're the same, it's taken for this graph's own,
   even if its tag is different.
