@@ -204,39 +204,47 @@ The sweep left plain.
 - After a removal, a deduplication, a merge, a sort or an append, an id reaches the same item as
   before, or its chosen duplicate. It's reported removed exactly if you removed it.
 - `sort`, `sort_by` and `sort_with` put a table of any size in order and keep ties as they were,
-  when what they compare is an Int.
+  when what they compare is an Int. Give `sort_with` a strict comparison, such as `a < b`. With
+  `a <= b`, it can reverse ties.
 - `sort` puts pairs of floats in order, with those that have a NaN last.
 - Applying two renumberings in turn equals applying their composition, for ids, ranges and tables.
-  For `renumbered`, that's with one filler throughout. For `renumber`, it's if neither leaves a gap.
+  With `renumbered`, use the same filler each time. With `renumber`, neither may leave a gap.
 - `renumber`, `renumbered` and `append_parallel` put each row that's kept at its new id, so parallel
   tables line up.
 - A range comes back whole exactly if it has survivors and they're contiguous and in order.
   Otherwise its pieces hold just its survivors, in their old order, and none could be joined to
   the next.
 - The positions that are reported as dangling are exactly those of references to removed items.
+- A call that fails leaves each table or list that it would have edited as it was. For
+  `append_parallel`, that's both tables.
+- A refusal names a fault that's really there, with the right ids and sizes. Of several ids past the
+  end, it names the first in your list, except that `pin`, `sweep` and `cascade` name the lowest in
+  the earliest table.
+- No call in the two tables under "The calls" panics by itself, unless it's given a negative size or
+  memory runs out. To rely on that, write `claim never panics` on your function. `must not panic`
+  rejects most of these calls, since it doesn't accept that proof.
+
+The next rules are proved for one graph, with its own `Table`s and pins, and the rows as it read
+them. It can't tell if a table has changed since. So if you sort a table and then apply a sweep of
+the old graph, you can lose the wrong items, even one that you pinned.
+
 - A sweep keeps an item exactly if it's a root or is pinned, or followed references lead to it from
   such an item.
 - A cascade removes an item exactly if you named it, or a chain of followed ids leads from it to one
   that you named.
 - After either, survivors keep their order, and no followed id in a surviving row dangles. After a
-  sweep, each followed range in a surviving row that wasn't empty comes back whole, at its old size.
+  sweep, a surviving row's followed ranges come back whole, at their old sizes, unless they were
+  empty.
 - No sweep or cascade removes a pinned item. A cascade from valid starts is refused exactly if it
-  would have to, and names the item that "Pins" says. With nothing pinned, the starts and the
-  references alone decide what goes.
+  would have to remove one, and [Pins](#pins) says which it names. With nothing pinned, the starts
+  and the references alone decide what goes.
 - A new graph has no pins. `pin` adds exactly those that you give it, and `add` and `follow` leave
   them as they are.
-- `follow` adds exactly the references that your closure returns. It, `pin`, `sweep` and `cascade`
-  fail just if there's a fault, and name it in the order above. A `follow` or a `pin` that fails
-  leaves the graph as it was.
-- A call that fails leaves each table or list that it would have edited as it was. For
-  `append_parallel`, that's both tables.
-- A refusal names a fault that's really there, with the right ids and sizes. An unknown id is the
-  first such in its list.
-- No call in the two tables under "The calls" panics by itself, unless it's given a negative size or
-  memory runs out. To rely on that, write `claim never panics` on your function. `must not panic`
-  rejects most of these calls, since it doesn't accept that proof.
+- `follow` adds exactly the references that your closure returns.
+- `follow`, `pin`, `sweep` and `cascade` fail exactly if there's a fault, and name the first in the
+  order under "Sweeps and cascades". A `follow` or a `pin` that fails leaves the graph as it was.
 
-The code is generic. Unless a line says otherwise, its proof is checked for items that are Ints,
+All of the code is generic. Unless a rule says otherwise, it's proved for items that are Ints,
 pairs of Ints or ids, and for the closures in [proved.stet](proved.stet), which only read. The
 proofs assume that Stet's standard library, whose sorts and Map are used here, works as it says.
 
@@ -248,6 +256,7 @@ proofs assume that Stet's standard library, whose sorts and Map are used here, w
 - Sorting by texts, pairs, floats or a key that can fail is tested, with ties, on up to 5,000 rows.
 - Items of other types, such as texts, floats and values that can't be copied, are tested.
 - The wording of a refusal is tested, and so is which of several repeats or bad choices it names.
+- That `renumbered` puts your filler in each gap is tested.
 - Looping over a range, and small calls such as `id`, `ids` and `map`, are tested.
 - Every bulk change is tested in generated chains against a plain model. The chains follow the ids,
   ranges and parallel rows of the first table and of each appended one, and have calls that are
@@ -257,7 +266,7 @@ proofs assume that Stet's standard library, whose sorts and Map are used here, w
   million tables.
 - That a `Table` belongs to its graph is checked at run time, and only by its place and size. One
   from another graph panics if those differ. If they're the same, it's taken for this graph's own,
-  even if its tag is different.
+  even if its tag is different. A `Removal` also panics on a table that was added after it was made.
 - `at` and `slice` check at run time, and panic past the end of the table, as a List's index does.
   So does making an id from a negative number, making a range that ends before it starts, or giving
   `identity` or `grown_to` a negative size. Each of those panics is tested.
