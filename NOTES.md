@@ -1,12 +1,7 @@
 # Notes
 
 ## Open questions about the spec
-- **Should a cascade be refused if it only reaches a pinned item through a chain of ids?** Say that a
-  face is pinned, and I cascade from one of its corners. The ticket only says what happens if I name
-  the face. Removing it would break rule 11, keeping it without its corner rule 10, and keeping both
-  rule 9. So the cascade is refused, and names the face. A pinned item that I named comes first.
-- **Should a sweep also keep what a pinned item refers to?** The ticket only says that it keeps the
-  item. A pinned face without its corners would break rule 10, so a pin counts as a root.
+None.
 
 ## Rules that must always hold
 1. An index, a range or a renumbering for one table can't be used with a table of another tag.
@@ -28,6 +23,8 @@
 11. No sweep or cascade removes a pinned item. A cascade that would have to is refused.
 12. With nothing pinned, a sweep or a cascade goes by its starts and the references alone, and is
     refused only for a start that's past the end.
+13. If I do as README.md says, each reference reaches its own item or its chosen duplicate, or is
+    reported removed.
 
 ## Other rules
 - A renumbering that's applied twice, or skipped, is caught only if a size or an id no longer fits.
