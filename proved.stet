@@ -147,6 +147,28 @@ pub fn append_keeps_items(edit table: Vector<A, Int>, other: Vector<B, Int>, id:
   table.append(other).apply(id)
 }
 
+// Both sides of an append keep their items through a removal before it and a sort after it, though
+// they share a tag. These are the calls that README.md shows.
+pub fn both_sides_of_an_append_keep_items(
+  edit table: Vector<A, Int>,
+  gone: [Id<A>],
+  other: Vector<A, Int>,
+  ours: Id<A>,
+  theirs: Id<A>,
+) -> (Id<A>?, Id<A>?) {
+  require table.has(ours), other.has(theirs), gone.all(id => table.has(id))
+  claim succeeds and (result.0 is none) == gone.has(ours)
+  claim if succeeds and result.0 is some(new_id) { table.get(new_id) == some((old table).at(ours)) }
+  claim succeeds and result.1 is some(new_id) and table.get(new_id) == some(other.at(theirs))
+
+  removed = table.remove(gone)
+  appended = table.append(other)
+  sorted = table.sort_with((a, b) => a > b)
+  for_ours = removed.grown_to(appended.new_size()).then(sorted)
+  for_theirs = appended.then(sorted)
+  (for_ours.apply(ours), for_theirs.apply(theirs))
+}
+
 // Each sort puts the items in order, and keeps ties as they were. A row here is its rank and
 // something else, since ranks can stand for any valid order.
 
