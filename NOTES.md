@@ -27,7 +27,7 @@ None.
     reported removed.
 
 ## Other rules
-- A renumbering that's applied twice, or skipped, is caught only if a size or an id no longer fits.
+- A renumbering that's skipped is caught only if a size or an id no longer fits.
 - An id can be made from a bare number, and then takes whichever tag is expected.
 - An id takes 64 bits, so adding an item never fails.
 - A merged item survives in its range, so a range over `a a b` is deduplicated to `a` and `a b`.

@@ -57,7 +57,7 @@ number from outside, and `for id in range` goes through a range. If the range is
 | `merge_duplicates(choose)` | Each id goes to the duplicate that you choose for it. |
 | `sort()`, `sort_by(key)`, `sort_with(before)` | The ids follow a stable sort. |
 | `reorder(ids)` | The ids follow the order that you list. |
-| `append(other)` | The other table's ids, of any tag, become ids of this one. |
+| `append(other)` | The other table's ids, of any tag, become ids of this one. It isn't for this one's own ids. |
 
 | To apply a renumbering `r` to | Call |
 |-|-|
@@ -68,18 +68,64 @@ number from outside, and `for id in range` goes through a range. If the range is
 | A range that's in pieces | `r.apply_to_pieces(ranges)`, which joins those that meet again |
 | A parallel table | `table.renumber(r)`, or after an append `table.append_parallel(edit other, r)`, which leaves `other` empty |
 | A parallel table that would have gaps | `table.renumbered(r, filler)`, which returns a copy |
-| Another renumbering | `r.then(next)`, or `r.grown_to(size).then(next)` if the table grew in between |
+| Another renumbering | `r.then(next)`, or `r.grown_to(size).then(next)` if the table grew in between, by a push or an append |
 
 `r.removed()` lists the ids that were removed, `r.inverse()` maps new ids back to old ones, and
 `Renumbering.identity<Tag>(size)` changes nothing.
 
 A call fails with a `Refusal` if an id is past the end, or sizes don't match. A tag tells tables
-apart, but not one table before and after a change. So apply each renumbering exactly once to each
-reference, since an old id that's still in range reaches some other item.
+apart, but not one table before and after a change, so see
+[Reaching the right item](#reaching-the-right-item) for the mistakes that aren't refused.
 
 Apart from the sorts, a call takes time in proportion to the table, list or range that it goes
 through, and `append` only goes through what it adds. On 20 million Ints, a removal takes about
 0.1 s, and a deduplication or a sort of what's left takes 1 to 2 s.
+
+## Reaching the right item
+
+### Which ids a renumbering is for
+
+**A renumbering is only for ids that existed before its change, and an append's is only for the
+appended table's.** Apply it exactly once to each of those, and to no others. This isn't checked.
+Any id with the right tag is accepted if it's in range, and then reaches some other item.
+
+So an append leaves the table's own ids as they are, and an id from `push` needs only the
+renumberings that come after it. The same goes for ranges, and for `then`. Keep one renumbering for
+each side of an append, and take the table's own past it with `grown_to`, never with `then`.
+
+```stet
+import local/typedvec { Id, Vector }
+
+data Word {}
+
+fn main() {
+  var words = Vector<Word, Text>.of(["a", "b", "c"])
+  more_words = Vector<Word, Text>.of(["x", "y"])
+  our_ids = words.ids().list()
+  their_ids = more_words.ids().list()
+
+  removed = words.remove([our_ids[0]])
+  appended = words.append(more_words)
+  sorted = words.sort_with((a, b) => a > b)
+
+  // Our ids skip the append, and theirs skip the removal.
+  for_ours = removed.grown_to(appended.new_size()).then(sorted)
+  for_theirs = appended.then(sorted)
+
+  ours = shown(for_ours.apply_to_ids(our_ids))
+  theirs = shown(for_theirs.apply_to_ids(their_ids))
+  Console.print("In {words.items.join(" ")}, our ids are {ours}, and theirs are {theirs}.")
+}
+
+fn shown(ids: [Id<Word>?]) -> Text {
+  ids.map(id => if id is some(kept) { "{kept.number}" } else { Text("-") }).join(" ")
+}
+```
+```text
+In y x c b, our ids are - 3 2, and theirs are 1 0.
+```
+
+Without the removal, our ids would need only `sorted`.
 
 ## Sweeps and cascades
 
@@ -202,7 +248,9 @@ The sweep left plain.
 ## What's proved
 
 - After a removal, a deduplication, a merge, a sort or an append, an id reaches the same item as
-  before, or its chosen duplicate. It's reported removed exactly if you removed it.
+  before, or its chosen duplicate. It's reported removed exactly if you removed it. That's for the
+  ids that [the renumbering is for](#which-ids-a-renumbering-is-for), and it's also proved for both
+  sides of the removal, append and sort that are shown there.
 - `sort`, `sort_by` and `sort_with` put a table of any size in order and keep ties as they were,
   when what they compare is an Int. Give `sort_with` a strict comparison, such as `a < b`. With
   `a <= b`, it can reverse ties.
@@ -258,6 +306,7 @@ proofs assume that Stet's standard library, whose sorts and Map are used here, w
 - The wording of a refusal is tested, and so is which of several repeats or bad choices it names.
 - That `renumbered` puts your filler in each gap is tested.
 - Looping over a range, and small calls such as `id`, `ids` and `map`, are tested.
+- The programs on this page are run by test/readme.sh, which checks what they print.
 - Every bulk change is tested in generated chains against a plain model. The chains follow the ids,
   ranges and parallel rows of the first table and of each appended one, and have calls that are
   refused. test/large.stet tries a million rows.

@@ -5,6 +5,9 @@ import ./survivors { Survivors, are_maximal, numbers_in }
 
 // Maps the ids of a table before a change, which are tagged From, to its ids afterward. It stores
 // nothing for each new id, so appending a small table to a large one is cheap.
+//
+// It's only for ids that existed before its change, and an append's is only for the appended
+// table's. That isn't checked, so any other id that's in range reaches the wrong item.
 pub type Renumbering<From, To> {
   // For each old id, its new one, or none if it was removed.
   internal readonly targets: List<Id<To>?>,
@@ -97,7 +100,8 @@ pub fn Renumbering.old_size(self) -> Size { @targets.size }
 // The size of the table after the change.
 pub fn Renumbering.new_size(self) -> Size { @target_count }
 
-// Returns the new id for an old one, or none if its item was removed.
+// Returns the new id for an old one, or none if its item was removed. The id has to be from before
+// the change, and for an append, from the appended table. Only its tag and range are checked.
 pub fn Renumbering.apply(self, id: Id<From>) -> Id<To>? fails Refusal {
   claim never panics
   claim fails == (id.number >= @old_size())
@@ -206,7 +210,9 @@ pub fn Renumbering.removed(self) -> List<Id<From>> {
   removed
 }
 
-// Composes two renumberings into one that does this one's work and then the next one's.
+// Composes two renumberings into one that does this one's work and then the next one's. An append's
+// is only for the appended table's ids, so it can't be `next` for the table that was appended to.
+// Use `grown_to` for that one, since the mistake isn't caught if the tags and sizes match.
 pub fn Renumbering.then<From, To, Last>(
   self,
   next: Renumbering<To, Last>,
@@ -245,7 +251,8 @@ pub fn Renumbering.then<From, To, Last>(
 }
 
 // Accounts for items that were pushed or appended after this change, and took the table to `size`.
-// The result can be composed with the table's next renumbering.
+// The result can be composed with the table's next renumbering. It's still only for the ids that
+// existed before this change, and not for those of the added items.
 pub fn Renumbering.grown_to(take self, size: Size) -> Renumbering<From, To> fails Refusal {
   claim never panics
   claim fails == (size < (old self).new_size())

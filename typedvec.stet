@@ -1,5 +1,8 @@
 // Vectors whose indexes carry a type tag. Removing, deduplicating, sorting or appending returns a
 // renumbering, to apply to everything that refers to the table's items.
+//
+// A renumbering is only for ids that existed before its change, and an append's is only for the
+// appended table's. That isn't checked.
 
 pub module
 

@@ -328,8 +328,12 @@ fn Vector.put_in_order(edit self, order: [Id<Tag>]) -> Renumbering<Tag, Tag> {
   renumbering
 }
 
-// Moves another table's items to the end of this one, and returns where that table's ids went. This
-// table's own ids stay as they are. The other table may have a different tag.
+// Moves another table's items to the end of this one, and returns where that table's ids went. The
+// other table may have a different tag.
+//
+// The renumbering is only for the appended table's ids, and this table's own stay as they are. That
+// isn't checked if the tags are the same, and it would send them to the appended items. To take an
+// earlier renumbering of this table past the append, use `grown_to` and not `then`.
 pub fn Vector.append<Tag, T: Owned, Other>(
   edit self,
   take other: Vector<Other, T>,
