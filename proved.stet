@@ -6,6 +6,7 @@ import ./links { Link, is_dependent, is_reachable }
 import ./refusals { Refusal, is_first_unknown }
 import ./renumberings { Renumbering }
 import ./survivors { Survivors, are_maximal, numbers_in }
+import ./typedvec
 import ./vectors { Vector }
 
 pub data A {}
@@ -574,4 +575,48 @@ pub fn without_pins_only_starts_count(
   }
 
   if is_sweep { graph.sweep(starts) } else { graph.cascade(starts) }
+}
+
+// Removing a subtree leaves each other row with the parent that it had. These are the calls that
+// README.md shows.
+pub fn removing_a_subtree_keeps_parents(
+  edit parents: Vector<A, Id<A>>,
+  top: Id<A>,
+) -> Renumbering<A, A> {
+  require parents.has(top), parents.items.all(parent => parents.has(parent))
+  claim succeeds and result.is_removed(top) and result.new_size() == parents.items.size
+  claim if succeeds {
+    every number, parent in old parents.items {
+      if result.targets[number] is some(id) {
+        some(parents.items[id.number]) == result.targets[parent.number]
+      }
+    }
+  }
+
+  var graph = Graph.new()
+  nodes = graph.add(parents)
+  graph.follow(nodes, parents, (_, parent) => [nodes.id(parent)])
+  prove graph.links.size == parents.items.size
+  prove every number, link in graph.links {
+    link.is_id and link.from == number and link.to.start == parents.items[number].number
+  }
+
+  moved = graph.cascade([nodes.id(top)]).renumbering(nodes)
+
+  prove every number, parent in parents.items {
+    if moved.is_kept[number] { moved.is_kept[parent.number] }
+  }
+
+  back = moved.inverse()
+  parents.renumber(moved)
+  prove every number, parent in parents.items {
+    back.targets[number] is some(source)
+      and moved.moves(source.number, number)
+      and parent == (old parents.items)[source.number]
+      and parent.number < moved.old_size()
+      and not moved.is_removed(parent)
+  }
+
+  typedvec.renumber_ids(edit parents.slice(parents.ids()), moved)
+  moved
 }
