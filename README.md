@@ -52,7 +52,7 @@ number from outside, and `for id in range` goes through a range. If the range is
 | To change a table | What the renumbering says |
 |-|-|
 | `remove(ids)`, `retain(keep)` | Some ids are removed, and the rest close up. |
-| `rewrite(change)` | The same, for rows that are replaced or removed, as rows of references are. |
+| `rewrite(change)` | The same, for rows that are replaced or removed, as rows of references to another table are. |
 | `deduplicate()`, `deduplicate_by(key)` | Each id goes to the first equal item in the whole table. |
 | `merge_duplicates(choose)` | Each id goes to the duplicate that you choose for it. |
 | `sort()`, `sort_by(key)`, `sort_with(before)` | The ids follow a stable sort. |
@@ -126,6 +126,53 @@ In y x c b, our ids are - 3 2, and theirs are 1 0.
 ```
 
 Without the removal, our ids would need only `sorted`.
+
+### A table that refers to itself
+
+**Dropping rows renumbers the table again, and leaves the ids inside it out of date.** That goes for
+the ids that `rewrite` has just written, too. So if it drops the rows whose parent dangles, a row
+that's left can end up with the wrong parent, or as its own.
+
+To remove a subtree of any depth, first find all of its rows with a [cascade](#sweeps-and-cascades).
+Then apply that one renumbering to the rows, and to the ids inside them, none of which can dangle.
+
+```stet
+import local/typedvec { Graph, Id, Vector }
+
+data Node {}
+
+fn main() {
+  var names = Vector<Node, Text>.of(["root", "a", "a1", "a11", "b", "b1", "c"])
+  var parents = Vector<Node, Id<Node>>.of([Id(0), Id(0), Id(1), Id(2), Id(0), Id(4), Id(0)])
+  old_ids = names.ids().list()
+  a = old_ids[1]
+
+  var graph = Graph.new()
+  nodes = graph.add(parents)
+  graph.follow(nodes, parents, (_, parent) => [nodes.id(parent)])
+  moved = graph.cascade([nodes.id(a)]).renumbering(nodes)
+
+  names.renumber(moved)
+  parents.renumber(moved)  // This moves the rows, and the next line updates the ids in them.
+  typedvec.renumber_ids(edit parents.slice(parents.ids()), moved)
+
+  Console.print("That leaves {names.items.join(" ")}.")
+  Console.print("The parents are {parents.items.map(id => "{id.number}").join(" ")}.")
+  Console.print("The old ids went to {shown(moved.apply_to_ids(old_ids))}.")
+}
+
+fn shown(ids: [Id<Node>?]) -> Text {
+  ids.map(id => if id is some(kept) { "{kept.number}" } else { Text("-") }).join(" ")
+}
+```
+```text
+That leaves root b b1 c.
+The parents are 0 0 1 0.
+The old ids went to 0 - - - 1 2 3.
+```
+
+If the parent is a field of a larger row, update it after `renumber`, with
+`rewrite(row => Row { ..row, parent: try moved.apply(row.parent) })`. That now drops no row.
 
 ## Sweeps and cascades
 
@@ -288,6 +335,8 @@ the old graph, you can lose the wrong items, even one that you pinned.
   and the references alone decide what goes.
 - A new graph has no pins. `pin` adds exactly those that you give it, and `add` and `follow` leave
   them as they are.
+- Removing a subtree [as shown](#a-table-that-refers-to-itself) is never refused if its top and each
+  parent are in the table, and each row that's left has the new id of the parent that it had.
 - `follow` adds exactly the references that your closure returns.
 - `follow`, `pin`, `sweep` and `cascade` fail exactly if there's a fault, and name the first in the
   order under "Sweeps and cascades". A `follow` or a `pin` that fails leaves the graph as it was.

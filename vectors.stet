@@ -4,6 +4,7 @@ import ./refusals { Refusal, is_first_unknown }
 import ./renumberings { Renumbering }
 
 // Tables that share a Tag share their ids, so give one Tag to a table and to those parallel to it.
+// A call that moves or drops rows doesn't update the ids inside them, even if they're its own.
 pub type Vector<Tag, T: Owned> { pub readonly items: List<T> }
 
 pub fn Vector.new() -> Vector<Tag, T> { Vector { items: [] } }
@@ -110,7 +111,12 @@ pub fn Vector.remove(edit self, ids: [Id<Tag>]) -> Renumbering<Tag, Tag> fails R
 }
 
 // Replaces each item with what `change` returns, and removes those for which it returns none. Use
-// it for rows that hold references, with `try renumbering.apply(id)` to drop a row if one dangles.
+// it for rows that refer to another table, with `try renumbering.apply(id)` to drop a row if one
+// dangles.
+//
+// Dropping rows renumbers this table again, and leaves its own ids inside it out of date, even
+// those that `change` returned. So to remove a subtree from a table that refers to itself, use
+// `Graph.cascade`, and apply its renumbering to the rows and then to the ids in them.
 pub fn Vector.rewrite<Tag, T: Owned, E>(
   edit self,
   change: fn(T) -> T? fails E,

@@ -25,4 +25,6 @@ done
 shows() { grep -qxF "$1" $folder/*.printed || { echo "no example prints: $1"; exit 1; }; }
 
 shows 'In y x c b, our ids are - 3 2, and theirs are 1 0.'
-shows 'That leaves root b b1 c, with the parents 0 0 1 0, and the renumbering 0 - - - 1 2 3.'
+shows 'That leaves root b b1 c.'
+shows 'The parents are 0 0 1 0.'
+shows 'The old ids went to 0 - - - 1 2 3.'

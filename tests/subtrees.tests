@@ -48,6 +48,25 @@ test "the same holds at any depth" {
   check_removal(List.filled_by(200, number => Size(max(number - 2, 0))), each(0, 1, 2, 101, 199))
 }
 
+data Row { name: Text, parent: Id<Word> }
+
+test "after a cascade, a rewrite of the parents drops no row" {
+  names = words_of("root a a1 a11 b b1 c").items
+  parents = ids_of([0, 0, 1, 2, 0, 4, 0])
+  var rows =
+    Vector<Word, Row>.of(List.filled_by(7, n => Row { name: names[n], parent: parents[n] }))
+  var graph = Graph.new()
+  nodes = graph.add(rows)
+  graph.follow(nodes, rows, (_, row) => [nodes.id(row.parent)])
+  moved = graph.cascade([nodes.id(Id(1))]).renumbering(nodes)
+  expect shown(moved) == "0 - - - 1 2 3"
+
+  rows.renumber(moved)
+  expect shown(rows.rewrite(row => Row { ..row, parent: try moved.apply(row.parent) })) == "0 1 2 3"
+  expect rows.items.map(row => row.name) == ["root", "b", "b1", "c"]
+  expect rows.items.map(row => row.parent) == ids_of([0, 0, 1, 0])
+}
+
 test "a rewrite that drops a row leaves the table's own ids one renumbering behind" {
   var names = words_of("root a a1 b b1 c")
   var parents = Vector<Word, Id<Word>>.of(ids_of([0, 0, 1, 0, 3, 0]))
