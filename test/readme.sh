@@ -28,3 +28,5 @@ shows 'In y x c b, our ids are - 3 2, and theirs are 1 0.'
 shows 'That leaves root b b1 c.'
 shows 'The parents are 0 0 1 0.'
 shows 'The old ids went to 0 - - - 1 2 3.'
+shows 'Adding 1 to each item once gives [11, 21].'
+shows 'The colors are red and green, and the ids that were removed are [].'
