@@ -1,5 +1,5 @@
 import typedvec { Id, Refusal, Vector }
-import ./helpers { Word, ids_of, shown, words_of }
+import ./helpers { Word, ids_of, range_of, shown, words_of }
 
 test "equal items are merged into the first, even if they aren't neighbors" {
   var words = words_of("ash elm ash oak elm")
@@ -37,4 +37,31 @@ test "a choice that's unknown, or isn't kept, is refused" {
   var words = words_of("ash elm oak")
   expect words.merge_duplicates((id, _) => Id(numbers[id.number])) fails refusal
   expect words.items == ["ash", "elm", "oak"]
+}
+
+type Value = Int where 0 <= it < 4
+type Values = List<Value> where it.size <= 8
+
+test "pieces list a duplicate once for each old item, and a Set of their ids lists it once" (
+  values: Values,
+) {
+  var table = Vector<Word, Int>.of(values.map(Int))
+  var positions = Vector<Word, Int>.of(List.filled_by(values.size, position => position))
+  merged = table.deduplicate()
+  positions.renumber(merged)
+  expect positions.items == table.items.map(item => values.map(Int).find(item) else -1)
+  expect merged.removed() == []
+
+  for end in 0..=values.size {
+    for start in 0..=end {
+      old_items = values[start..end].map(Int)
+      ids = merged.apply_to_range(range_of(start, end)).ranges().flat_map(piece => piece.list())
+      expect ids.map(id => table.at(id)) == old_items
+
+      var edited = copy table
+      for id in Set.of(ids) { edited.at(id) += 10 }
+      expect edited.items
+        == table.items.map(item => if old_items.has(item) { item + 10 } else { item })
+    }
+  }
 }
