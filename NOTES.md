@@ -30,7 +30,6 @@ None.
 - A renumbering that's skipped is caught only if a size or an id no longer fits.
 - An id can be made from a bare number, and then takes whichever tag is expected.
 - An id takes 64 bits, so adding an item never fails.
-- A merged item survives in its range, so a range over `a a b` is deduplicated to `a` and `a b`.
 - A refused `append_parallel` leaves both tables as they were.
 - An empty range comes back with no position, and one that's past the end of its table is refused.
 - An id past the end of the old table is refused. It's never reported as removed.
@@ -39,7 +38,6 @@ None.
 - For a range that ends past the table, a refusal names the id just before the range's end, even if
   the range is empty.
 - A reference to a merged item doesn't dangle, unless the chosen duplicate is removed later.
-- After a merge, a parallel table keeps the row of the chosen duplicate, and drops the others.
 - `merge_duplicates` refuses a chain of choices, where a chosen item chose another.
 - A range that was empty and one that lost all of its items are both `:empty`.
 - `sort` and `sort_by` put an item last if what they compare has a NaN in it, as (1, NaN) does.

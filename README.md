@@ -64,7 +64,7 @@ number from outside, and `for id in range` goes through a range. If the range is
 | An id | `r.apply(id)`, which is none if its item was removed |
 | A list of ids | `r.apply_to_ids(ids)`, or `r.find_dangling(ids)` for the positions that dangle |
 | A list of ids, in place | `typedvec.renumber_ids(edit ids, r)`, which fails if any would dangle. `renumber_or_drop` drops those, `renumber_or_clear` sets optional ones to none, and both return their positions. |
-| A range | `r.apply_to_range(range)`, which is `:whole(range)`, `:pieces(ranges)` or `:empty` |
+| A range | `r.apply_to_range(range)`, which is `:whole(range)`, `:pieces(ranges)` or `:empty`. [After a merge](#after-a-merge), the pieces can overlap. |
 | A range that's in pieces | `r.apply_to_pieces(ranges)`, which joins those that meet again |
 | A parallel table | `table.renumber(r)`, or after an append `table.append_parallel(edit other, r)`, which leaves `other` empty |
 | A parallel table that would have gaps | `table.renumbered(r, filler)`, which returns a copy |
@@ -173,6 +173,43 @@ The old ids went to 0 - - - 1 2 3.
 
 If the parent is a field of a larger row, update it after `renumber`, with
 `rewrite(row => Row { ..row, parent: try moved.apply(row.parent) })`. That now drops no row.
+
+### After a merge
+
+**A range's pieces list a chosen duplicate once for each of the range's old items that went to it,
+so they can overlap.** That lets you read them as the items that the range had. To edit each item
+just once, gather the ids in a Set first.
+
+**A parallel table keeps only the chosen duplicate's row.** The other rows are dropped, but they
+aren't reported as removed, since their ids still reach the duplicate. Both rules hold for
+`deduplicate`, `deduplicate_by` and `merge_duplicates`, and for any composition that includes one.
+
+```stet
+import local/typedvec { Vector }
+
+data Item {}
+
+fn main() {
+  var sizes = Vector<Item, Int>.of([10, 10, 20])
+  var colors = Vector<Item, Text>.of(["red", "blue", "green"])
+  everything = sizes.ids()
+
+  merged = sizes.deduplicate()
+  colors.renumber(merged)
+  pieces = merged.apply_to_range(everything).ranges()
+  for id in Set.of(pieces.flat_map(piece => piece.list())) { sizes.at(id) += 1 }
+
+  Console.print("The range {everything} is now in the pieces {pieces}.")
+  Console.print("Adding 1 to each item once gives {sizes.items}.")
+  kept = colors.items.join(" and ")
+  Console.print("The colors are {kept}, and the ids that were removed are {merged.removed()}.")
+}
+```
+```text
+The range #0..#3 is now in the pieces [#0..#1, #0..#2].
+Adding 1 to each item once gives [11, 21].
+The colors are red and green, and the ids that were removed are [].
+```
 
 ## Sweeps and cascades
 

@@ -153,6 +153,9 @@ pub fn Renumbering.find_dangling(self, ids: [Id<From>]) -> List<Int> fails Refus
 }
 
 // Returns what's left of a range. It's whole only if that's still contiguous and in order.
+//
+// The pieces list a chosen duplicate once for each of the range's old items that went to it, so
+// after a merge they can overlap. To edit each item once, gather their ids in a Set.
 pub fn Renumbering.apply_to_range(self, range: Range<From>) -> Survivors<To> fails Refusal {
   claim never panics
   claim fails == (range.end.number > @old_size())
@@ -170,6 +173,7 @@ pub fn Renumbering.apply_to_range(self, range: Range<From>) -> Survivors<To> fai
 }
 
 // Does the same for a range that's already in pieces, and joins any that have come together again.
+// These too list a chosen duplicate once for each old item that went to it, so they can overlap.
 pub fn Renumbering.apply_to_pieces(self, pieces: [Range<From>]) -> Survivors<To> fails Refusal {
   claim never panics
   claim fails == any piece in pieces { piece.end.number > @old_size() }
@@ -196,7 +200,8 @@ pub fn Renumbering.apply_to_pieces(self, pieces: [Range<From>]) -> Survivors<To>
   survivors.of_pieces(moved)
 }
 
-// Lists the old ids whose items were removed, in order.
+// Lists the old ids whose items were removed, in order. One that was merged into a duplicate isn't
+// listed, though a parallel table loses its row.
 pub fn Renumbering.removed(self) -> List<Id<From>> {
   claim never panics
   claim every id: Id<From> { result.has(id) == @is_removed(id) }

@@ -7,10 +7,12 @@ pub type Survivors<Tag> =
   | empty
   // The items that are left are contiguous and in order.
   | whole(Range<Tag>)
-  // Two or more ranges, none of which is empty or could be joined to the next.
+  // Two or more ranges, none of which is empty or could be joined to the next. They list a chosen
+  // duplicate once for each old item that went to it, so after a merge they can overlap.
   | pieces(List<Range<Tag>>)
 
-// Returns no ranges, one or several, for code that treats the three cases alike.
+// Returns no ranges, one or several, for code that treats the three cases alike. After a merge they
+// can overlap, so to edit each item once, gather their ids in a Set.
 pub fn Survivors.ranges(self) -> List<Range<Tag>> {
   match self {
     :empty => []

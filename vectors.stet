@@ -163,6 +163,9 @@ fn Vector.keep_flagged(edit self, take is_kept: List<Bool>) -> Renumbering<Tag, 
 }
 
 // Keeps the first of each set of equal items, wherever in the table the others are.
+//
+// A range's pieces then list a chosen duplicate once for each old item that went to it, so they can
+// overlap. A parallel table keeps only the chosen row, and the others aren't reported as removed.
 pub fn Vector.deduplicate<Tag, T: Owned + Key + Copy>(edit self) -> Renumbering<Tag, Tag> {
   claim never panics
   claim result.carries(old @items, @items) and result.has_no_gaps() and result.keeps_order()
@@ -178,6 +181,9 @@ pub fn Vector.deduplicate<Tag, T: Owned + Key + Copy>(edit self) -> Renumbering<
 }
 
 // Keeps the first of each set of items that have equal keys, and sends the others' ids to it.
+//
+// A range's pieces then list a chosen duplicate once for each old item that went to it, so they can
+// overlap. A parallel table keeps only the chosen row, and the others aren't reported as removed.
 pub fn Vector.deduplicate_by<Tag, T: Owned, K: Key + Copy, E>(
   edit self,
   key: fn(T) -> K fails E,
@@ -219,6 +225,9 @@ fn first_occurrences<Tag, K: Key + Copy>(keys: [K]) -> List<Id<Tag>> {
 // Merges each item into the duplicate that `choose` returns for it, which may come earlier or
 // later. An item is kept if it's its own choice. A chain of choices is refused, since it may be a
 // cycle.
+//
+// A range's pieces then list a chosen duplicate once for each old item that went to it, so they can
+// overlap. A parallel table keeps only the chosen row, and the others aren't reported as removed.
 pub fn Vector.merge_duplicates<Tag, T: Owned, E>(
   edit self,
   choose: fn(Id<Tag>, T) -> Id<Tag> fails E,
@@ -388,7 +397,8 @@ pub fn Vector.append_parallel<Tag, T: Owned, Other>(
   @items.append(other.items.take())
 }
 
-// Makes the same change to this table that produced the renumbering in a parallel one.
+// Makes the same change to this table that produced the renumbering in a parallel one. After a
+// merge it keeps only the chosen duplicate's row, and the others aren't reported as removed.
 pub fn Vector.renumber(edit self, renumbering: Renumbering<Tag, Tag>) fails Refusal {
   claim never panics
   claim succeeds == (old @items.size == renumbering.old_size() and renumbering.has_no_gaps())
@@ -409,7 +419,8 @@ pub fn Vector.renumber(edit self, renumbering: Renumbering<Tag, Tag>) fails Refu
 }
 
 // Returns a renumbered copy, with `filler` at each new id that none of this table's items goes to.
-// It suits a parallel table that only one side of an append has.
+// It suits a parallel table that only one side of an append has. After a merge it keeps only the
+// chosen duplicate's row, as `renumber` does.
 pub fn Vector.renumbered<Tag, T: Owned + Copy, To>(
   self,
   renumbering: Renumbering<Tag, To>,

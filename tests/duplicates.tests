@@ -65,3 +65,11 @@ test "pieces list a duplicate once for each old item, and a Set of their ids lis
     }
   }
 }
+
+test "after a merge the pieces overlap, and a parallel row goes without being reported" {
+  var sizes = Vector<Word, Int>.of([10, 10, 20]), colors = words_of("red blue green")
+  merged = sizes.deduplicate()
+  colors.renumber(merged)
+  expect shown(merged) == "0 0 1" and merged.removed() == [] and colors.items == ["red", "green"]
+  expect merged.apply_to_range(range_of(0, 3)) == :pieces([range_of(0, 1), range_of(0, 2)])
+}
