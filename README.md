@@ -285,8 +285,13 @@ faults, you get the first in this order:
    before its end. `pin` refuses its items in the same way, and then pins none of them.
 3. A pinned item that a `cascade` would remove.
 
-The time is in proportion to the rows, references and pins, counting a range as its length. A chain
-of five million rows takes about 0.4 s and 400 MB, including making the graph.
+The time is in proportion to the rows, references, starts and pins, or at worst to sorting them. A
+range counts as one, however long it is. A chain of five million rows takes about 0.4 s and 400 MB,
+including making the graph, and a million rows that each hold a long range take under 0.1 s.
+
+Afterward, `apply_to_range` still goes through each id of the range that you give it. For very many
+long ranges, there's a shortcut after a sweep: a kept row's followed range is still whole and the
+same size, so if it isn't empty, just `apply` the renumbering to its `start`.
 
 ### Pins
 
@@ -397,8 +402,8 @@ proofs assume that Stet's standard library, whose sorts and Map are used here, w
   ranges and parallel rows of the first table and of each appended one, and have calls that are
   refused. test/large.stet tries a million rows.
 - Sweeps and cascades are also tested against a slow model, on generated tables and pins. Their
-  speed is only tested, by test/chains.stet, on five million rows, with 2,500,000 pins and on half a
-  million tables.
+  speed is only tested. test/chains.stet tries five million rows, 2,500,000 pins and half a million
+  tables, and test/overlaps.stet tries up to a million long ranges, in many shapes and orders.
 - That a `Table` belongs to its graph is checked at run time, and only by its place and size. One
   from another graph panics if those differ. If they're the same, it's taken for this graph's own,
   even if its tag is different. A `Removal` also panics on a table that was added after it was made.

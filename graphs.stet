@@ -10,6 +10,9 @@ import ./vectors { Vector }
 
 // The tables that take part in a clean-up, the references to follow and the pins. It holds none of
 // the tables' items, and doesn't see later changes to them, so make a new one once they've changed.
+//
+// A clean-up's time is in proportion to the rows, references, starts and pins, or at worst to
+// sorting them. A range counts as one, however long it is.
 pub type Graph {
   internal readonly places: List<Place>,
   internal readonly row_count: Size,

@@ -8,7 +8,7 @@ internal data Span { start: Size, end: Size }
 internal data Link { from: Size, to: Span, is_id: Bool }
 
 // Flags each of `size` rows that's a start, or that links lead to from one. It goes through each
-// link at most once.
+// link at most once, and skips what earlier spans have covered.
 internal fn reached(size: Size, links: [Link], starts: [Span]) -> List<Bool> {
   proved require links_fit(links, size) and spans_fit(starts, size)
   claim never panics
@@ -18,16 +18,19 @@ internal fn reached(size: Size, links: [Link], starts: [Span]) -> List<Bool> {
 
   index = Index.of(size, links)
   var is_reached = List.filled(size, false), pending = List<Size>()
+  var skip_to = List<Size>.filled(size, 0)
   for done, span in starts {
+    invariant skips_only_flagged(skip_to, is_reached)
     invariant every earlier in 0..done { starts[earlier].is_flagged(is_reached) }
 
     proof a_start_is_reachable(links, starts, done)
-    reach(edit is_reached, edit pending, span)
+    reach(edit is_reached, edit skip_to, edit pending, span)
   }
 
   while pending.pop() is some(row) {
     decreases pending.size + is_reached.count(flag => not flag)
     invariant is_reached.size == size and are_flagged(pending, is_reached)
+    invariant skips_only_flagged(skip_to, is_reached)
 
     // Only reachable rows are flagged, and once none is pending, no start or link has been missed.
     invariant are_reachable(links, starts, is_reached)
@@ -40,6 +43,7 @@ internal fn reached(size: Size, links: [Link], starts: [Span]) -> List<Bool> {
       decreases if next is some(position) { position + 1 } else { 0 }
       invariant pending.size + is_reached.count(flag => not flag) == work_left
       invariant is_reached.size == size and are_flagged(pending, is_reached) and is_reached[row]
+      invariant skips_only_flagged(skip_to, is_reached)
       invariant if next is some(position) { position < links.size and links[position].from == row }
       invariant are_reachable(links, starts, is_reached)
       invariant every span in starts { span.is_flagged(is_reached) }
@@ -50,7 +54,7 @@ internal fn reached(size: Size, links: [Link], starts: [Span]) -> List<Bool> {
       }
 
       proof a_link_leads_on(links, starts, at)
-      reach(edit is_reached, edit pending, links[at].to)
+      reach(edit is_reached, edit skip_to, edit pending, links[at].to)
       next = index.previous[at]
     }
   }
@@ -60,8 +64,14 @@ internal fn reached(size: Size, links: [Link], starts: [Span]) -> List<Bool> {
 }
 
 // Flags a span's rows. Those that are new are pending until their own links have been followed.
-fn reach(edit is_reached: [Bool], edit pending: List<Size>, span: Span) {
+//
+// All the rows from `row` up to `skip_to[row]` are flagged already, so it jumps over them. Each row
+// that it jumps from then skips to the span's end. That at least doubles the jump, unless the jump
+// had covered half of what was left, so n rows and spans take at most about n log n jumps in all.
+fn reach(edit is_reached: [Bool], edit skip_to: [Size], edit pending: List<Size>, span: Span) {
   proved require span.end <= is_reached.size and are_flagged(pending, is_reached)
+  proved require skips_only_flagged(skip_to, is_reached)
+  claim skips_only_flagged(skip_to, is_reached)
   claim every row, flag in is_reached { flag == ((old is_reached)[row] or span.has(row)) }
   claim every row, flag in is_reached {
     if flag and not (old is_reached)[row] { pending.has(row) }
@@ -72,11 +82,24 @@ fn reach(edit is_reached: [Bool], edit pending: List<Size>, span: Span) {
   claim pending.size + is_reached.count(flag => not flag)
     == old pending.size + (old is_reached).count(flag => not flag)
 
-  for row in span.start..span.end {
+  var row = span.start
+  while row < span.end {
+    // The new skips run ahead of the flags, but only as far as the span's end.
+    invariant skip_to.size == is_reached.size and every from, end in skip_to {
+      end == (old skip_to)[from]
+        or (span.start <= from < row and end == max((old skip_to)[from], span.end))
+    }
+
     if not is_reached[row] {
       is_reached[row] = true
       pending.push(row)
     }
+
+    // An id stops here, so chains of ids never touch `skip_to`.
+    if row + 1 == span.end { break }
+    next = max(row + 1, skip_to[row])
+    skip_to[row] = max(next, span.end)
+    row = next
   }
 }
 
@@ -131,15 +154,34 @@ fn to_holders(links: [Link]) -> List<Link> {
   })
 }
 
-// Flags each of `size` rows that's in any of the spans.
+// Flags each of `size` rows that's in any of the spans, in one pass however much they overlap.
 internal fn covered(size: Size, spans: [Span]) -> List<Bool> {
   proved require spans_fit(spans, size)
   claim never panics
   claim result.size == size and every row, flag in result { flag == covers(spans, row) }
 
-  var flags = List.filled(size, false)
-  for span in spans {
-    for row in span.start..span.end { flags[row] = true }
+  // For each row, the furthest end of a span that starts there.
+  var ends = List<Size>.filled(size, 0)
+  for done, span in spans {
+    invariant every earlier in spans[..done] {
+      earlier.end <= earlier.start or earlier.end <= ends[earlier.start]
+    }
+
+    invariant every start, end in ends {
+      every row in start..end { covers(spans, row) }
+    }
+
+    if span.start < span.end { ends[span.start] = max(ends[span.start], span.end) }
+  }
+
+  var flags = List.filled(size, false), furthest: Size = 0
+  for row, end in ends {
+    invariant every earlier in 0..row { ends[earlier] <= furthest }
+    invariant every later in row..furthest { covers(spans, later) }
+    invariant every earlier in 0..row { flags[earlier] == covers(spans, earlier) }
+
+    furthest = max(furthest, end)
+    flags[row] = row < furthest
   }
 
   flags
@@ -154,14 +196,11 @@ internal fn lowest_flagged(spans: [Span], flags: [Bool]) -> Size? {
     if flag and covers(spans, row) { result is some(found) and found <= row }
   }
 
-  var lowest: Size? = none
-  for span in spans {
-    for row in span.start..span.end {
-      if flags[row] { lowest = min(row, lowest else row) }
-    }
+  for row, is_covered in covered(flags.size, spans) {
+    if is_covered and flags[row] { return row }
   }
 
-  lowest
+  none
 }
 
 // The claims are written in terms of these definitions, which are never compiled.
@@ -250,6 +289,12 @@ spec fn Link.is_followed(self, flags: [Bool]) -> Bool {
 
 spec fn are_flagged(rows: [Size], flags: [Bool]) -> Bool {
   every row in rows { row < flags.size and flags[row] }
+}
+
+spec fn skips_only_flagged(skip_to: [Size], flags: [Bool]) -> Bool {
+  skip_to.size == flags.size and every row, end in skip_to {
+    every skipped in row..end { skipped < flags.size and flags[skipped] }
+  }
 }
 
 spec fn are_reachable(links: [Link], starts: [Span], flags: [Bool]) -> Bool {

@@ -553,6 +553,16 @@ pub fn naming_a_pinned_item_is_refused(edit graph: Graph, table: Table<A>, id: I
     and position == table.place.position
 
   graph.pin([table.id(id)])
+
+  // Just this row is named, and no other table has it.
+  spec row = table.place.first_row + id.number
+  spec named = rows_in([table.id(id)])
+  prove links.covers(graph.pins, row)
+  prove every other: Int { links.covers(named, other) == (other == row) }
+  prove every at, place in graph.places {
+    if place.first_row <= row < place.first_row + place.size { at == table.place.position }
+  }
+
   _ = graph.cascade([table.id(id)])
 }
 

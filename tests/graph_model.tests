@@ -136,7 +136,9 @@ fn check_clean_ups(
   for target in surviving_targets(all_held, swept) {
     range = range_of<Word>(target.start, target.end)
     if range.is_empty() { continue }
-    expect swept[target.table].apply_to_range(range) is :whole(left) and left.size() == range.size()
+    expect swept[target.table].apply_to_range(range) is :whole(left)
+      and left.size() == range.size()
+      and left.start == swept[target.table].apply(range.start)
   }
 
   if refusal_of_cascade(all_held, starts, pins) is some(refusal) {
