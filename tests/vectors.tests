@@ -45,3 +45,20 @@ test "ids can be sorted, printed and used as keys" {
   expect "{ids.sorted()}" == "[#1, #3, #3]" and Set.of(ids).size == 2
   expect "{Range(ids[1], ids[0])}" == "#1..#3"
 }
+
+test "a range gives the id at a position, its last id and its count" {
+  range = Range<Word>(Id(5), Id(9))
+  expect range.get(0) == Id<Word>(5) and range.get(3) == Id<Word>(8)
+  expect range.get(each(4, -1, Int.max_value(), Int.min_value())) is none
+  expect range.last() == Id<Word>(8) and range.count() == 4
+
+  empty = Range<Word>(Id(5), Id(5))
+  expect empty.get(0) is none and empty.last() is none and empty.count() == 0
+}
+
+test "those three don't have to go through a long range" {
+  range = Range<Word>(Id(7), Id(1_000_000_000_007))
+  expect range.get(999_999_999_999) == Id<Word>(1_000_000_000_006)
+  expect range.last() == Id<Word>(1_000_000_000_006)
+  expect range.count() == 1_000_000_000_000
+}
