@@ -1,5 +1,6 @@
 // The package's laws, each stated on a function that makes the real calls. This file is only here
 // for its proofs, and the package's users can't import it.
+import cost
 import ./graphs { Graph, Reference, Removal, Table, rows_in }
 import ./ids { Id, Range }
 import ./links { Link, is_dependent, is_reachable }
@@ -31,6 +32,35 @@ pub proof fn a_range_reads_its_positions(table: Vector<A, Int>, range: Range<A>,
   claim range.has(id) == (0 <= id.number - range.start.number < range.size())
   claim table.slice(range) == table.items[range.start.number..range.end.number]
 }
+
+// No question about a range's ids takes longer on a longer range.
+pub fn a_range_answers_at_once(range: Range<A>, position: Int, id: Id<A>) -> RangeAnswers {
+  spec start = range.start.number
+  spec end = range.end.number
+  claim never panics
+  claim cost.steps() <= 10
+  claim result.count == end - start and result.has == (start <= id.number < end)
+  claim if result.picked is some(picked) {
+    picked.number == start + position and range.has(picked)
+  } else {
+    position < 0 or start + position >= end
+  }
+
+  claim if result.last is some(last) {
+    last.number == end - 1 and start < end
+  } else {
+    start == end
+  }
+
+  RangeAnswers {
+    picked: range.get(position),
+    last: range.last(),
+    count: range.count(),
+    has: range.has(id),
+  }
+}
+
+pub data RangeAnswers { picked: Id<A>?, last: Id<A>?, count: Int, has: Bool }
 
 // An id reaches the same item as before, or its chosen duplicate, or is reported removed. The
 // callers' closures here look their answers up in a list, so they stand for any closure that only
