@@ -49,6 +49,16 @@ A `Vector<Tag, T>` is reached by an `Id<Tag>` or a `Range<Tag>`. It has `new`, `
 number from outside, and `for id in range` goes through a range. If the range is in a field or a
 `var`, write `for id in copy part.range`.
 
+| To ask a range for | Call |
+|-|-|
+| The id at a position, counting from 0 | `range.get(position)`, which is none outside the range |
+| Its last id | `range.last()`, which is none if it's empty |
+| Its count | `range.count()` or `range.size()` |
+| Whether it has an id | `range.has(id)` |
+
+Each of those takes a time that doesn't depend on the range's length. That's for a `Range`, since
+generic code that only knows it as an `Iterator` still walks it.
+
 | To change a table | What the renumbering says |
 |-|-|
 | `remove(ids)`, `retain(keep)` | Some ids are removed, and the rest close up. |
@@ -351,13 +361,15 @@ The sweep left plain.
 - A range comes back whole exactly if it has survivors and they're contiguous and in order.
   Otherwise its pieces hold just its survivors, in their old order, and none could be joined to
   the next.
+- A range's `get`, `last`, `count` and `has` give the right answers, never panic, and take a few
+  steps however long it is.
 - The positions that are reported as dangling are exactly those of references to removed items.
 - A call that fails leaves each table or list that it would have edited as it was. For
   `append_parallel`, that's both tables.
 - A refusal names a fault that's really there, with the right ids and sizes. Of several ids past the
   end, it names the first in your list, except that `pin`, `sweep` and `cascade` name the lowest in
   the earliest table.
-- No call in the two tables under "The calls" panics by itself, unless it's given a negative size or
+- No call in the tables under "The calls" panics by itself, unless it's given a negative size or
   memory runs out. To rely on that, write `claim never panics` on your function. `must not panic`
   rejects most of these calls, since it doesn't accept that proof.
 

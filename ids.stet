@@ -46,3 +46,17 @@ pub fn Range.size(self) -> Size { @end.number - @start.number }
 pub fn Range.is_empty(self) -> Bool { @start == @end }
 
 pub fn Range.has(self, id: Id<Tag>) -> Bool { @start <= id < @end }
+
+// The next three calls take the place of an iterator's own, which would walk the range.
+
+// Returns the id at a position, counting from 0, or none if that's outside the range. Its time
+// doesn't depend on the range's length.
+pub fn Range.get(self, position: Int) -> Id<Tag>? {
+  if 0 <= position < @size() { Id<Tag>(@start.number + position) } else { none }
+}
+
+// Returns the last id, or none if the range is empty. Its time doesn't depend on the length.
+pub fn Range.last(self) -> Id<Tag>? { @get(@size() - 1) }
+
+// The same as `size`, so its time doesn't depend on the length.
+pub fn Range.count(self) -> Int { @size() }

@@ -46,6 +46,8 @@ mixup '_ = vertex == %' vertex face not-comparable
 mixup '_ = vertex < %' vertex face not-comparable
 mixup '_ = Range(vertex, %)' vertex face types-differ
 mixup '_ = vertices.ids().has(%)' vertex face
+mixup '_ = %.ids().get(0).map(id => faces.at(id))' faces vertices
+mixup '_ = %.ids().last().map(id => faces.at(id))' faces vertices
 mixup 'for id in %.ids() { _ = faces.at(id) }' faces vertices
 
 # What a table takes.
