@@ -1,7 +1,10 @@
 # Notes
 
 ## Open questions about the spec
-None.
+- **Should `apply_to_range` also count a range as one?** I took that rule to be for sweeps and
+  cascades, so this call still goes through each id. For 100,000 ranges of 200,000 faces, that's
+  about 37 s. README.md has a shortcut for after a sweep. To make the call itself fast, each
+  renumbering would have to store more.
 
 ## Rules that must always hold
 1. An index, a range or a renumbering for one table can't be used with a table of another tag.
