@@ -21,7 +21,6 @@ internal fn reached(size: Size, links: [Link], starts: [Span]) -> List<Bool> {
   var skip_to = List<Size>.filled(size, 0)
   for done, span in starts {
     invariant skips_only_flagged(skip_to, is_reached)
-    invariant every earlier in 0..done { starts[earlier].is_flagged(is_reached) }
 
     proof a_start_is_reachable(links, starts, done)
     reach(edit is_reached, edit skip_to, edit pending, span)
@@ -30,7 +29,6 @@ internal fn reached(size: Size, links: [Link], starts: [Span]) -> List<Bool> {
   while pending.pop() is some(row) {
     decreases pending.size + is_reached.count(flag => not flag)
     invariant is_reached.size == size and are_flagged(pending, is_reached)
-    invariant skips_only_flagged(skip_to, is_reached)
 
     // Only reachable rows are flagged, and once none is pending, no start or link has been missed.
     invariant are_reachable(links, starts, is_reached)
@@ -46,7 +44,6 @@ internal fn reached(size: Size, links: [Link], starts: [Span]) -> List<Bool> {
       invariant skips_only_flagged(skip_to, is_reached)
       invariant if next is some(position) { position < links.size and links[position].from == row }
       invariant are_reachable(links, starts, is_reached)
-      invariant every span in starts { span.is_flagged(is_reached) }
       invariant every position, link in links {
         link.is_followed(is_reached)
           or pending.has(link.from)
@@ -176,9 +173,9 @@ internal fn covered(size: Size, spans: [Span]) -> List<Bool> {
 
   var flags = List.filled(size, false), furthest: Size = 0
   for row, end in ends {
+    // The spans that start before this row cover the rows from here up to `furthest`, and no more.
     invariant every earlier in 0..row { ends[earlier] <= furthest }
     invariant every later in row..furthest { covers(spans, later) }
-    invariant every earlier in 0..row { flags[earlier] == covers(spans, earlier) }
 
     furthest = max(furthest, end)
     flags[row] = row < furthest

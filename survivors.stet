@@ -78,7 +78,8 @@ proof fn two_pieces_have_a_break<Tag>(pieces: [Range<Tag>]) {
   require pieces.size >= 2, are_maximal(pieces)
   claim not are_consecutive(numbers_in(pieces))
 
-  // The break is where the last piece starts.
   at = numbers_in(pieces[..pieces.size - 1]).size
+
+  // The break is where the last piece starts.
   prove at > 0 and numbers_in(pieces)[at] != numbers_in(pieces)[at - 1] + 1
 }
