@@ -361,8 +361,7 @@ The sweep left plain.
 - A range comes back whole exactly if it has survivors and they're contiguous and in order.
   Otherwise its pieces hold just its survivors, in their old order, and none could be joined to
   the next.
-- A range's `get`, `last`, `count` and `has` give the right answers, never panic, and take a few
-  steps however long it is.
+- A range's `get`, `last`, `count` and `has` give the right answers, and never panic.
 - The positions that are reported as dangling are exactly those of references to removed items.
 - A call that fails leaves each table or list that it would have edited as it was. For
   `append_parallel`, that's both tables.
@@ -408,6 +407,7 @@ proofs assume that Stet's standard library, whose sorts and Map are used here, w
 - Items of other types, such as texts, floats and values that can't be copied, are tested.
 - The wording of a refusal is tested, and so is which of several repeats or bad choices it names.
 - That `renumbered` puts your filler in each gap is tested.
+- That a range's `get`, `last` and `count` don't walk it is tested, on ranges of up to 2^56 ids.
 - Looping over a range, and small calls such as `id`, `ids` and `map`, are tested.
 - The programs on this page are run by test/readme.sh, which checks what they print.
 - Every bulk change is tested in generated chains against a plain model. The chains follow the ids,

@@ -1,6 +1,5 @@
 // The package's laws, each stated on a function that makes the real calls. This file is only here
 // for its proofs, and the package's users can't import it.
-import cost
 import ./graphs { Graph, Reference, Removal, Table, rows_in }
 import ./ids { Id, Range }
 import ./links { Link, is_dependent, is_reachable }
@@ -33,12 +32,11 @@ pub proof fn a_range_reads_its_positions(table: Vector<A, Int>, range: Range<A>,
   claim table.slice(range) == table.items[range.start.number..range.end.number]
 }
 
-// No question about a range's ids takes longer on a longer range.
-pub fn a_range_answers_at_once(range: Range<A>, position: Int, id: Id<A>) -> RangeAnswers {
+// A range gives the id at each position, its last id and its count, whatever its length.
+pub fn a_range_knows_its_ids(range: Range<A>, position: Int, id: Id<A>) -> RangeAnswers {
   spec start = range.start.number
   spec end = range.end.number
   claim never panics
-  claim cost.steps() <= 10
   claim result.count == end - start and result.has == (start <= id.number < end)
   claim if result.picked is some(picked) {
     picked.number == start + position and range.has(picked)

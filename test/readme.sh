@@ -20,8 +20,8 @@ for program in $folder/*.stet; do
   diff $example.txt $example.printed
 done
 
-# These jobs give a wrong answer with no warning if they're done the obvious way. So README.md has to
-# show each of them, with this answer.
+# These jobs give a wrong answer with no warning if they're done the obvious way. So README.md has
+# to show each of them, with this answer.
 shows() { grep -qxF "$1" $folder/*.printed || { echo "no example prints: $1"; exit 1; }; }
 
 shows 'In y x c b, our ids are - 3 2, and theirs are 1 0.'

@@ -56,9 +56,19 @@ test "a range gives the id at a position, its last id and its count" {
   expect empty.get(0) is none and empty.last() is none and empty.count() == 0
 }
 
-test "those three don't have to go through a long range" {
+test "get, last and count don't walk a range of a trillion ids" {
   range = Range<Word>(Id(7), Id(1_000_000_000_007))
   expect range.get(999_999_999_999) == Id<Word>(1_000_000_000_006)
   expect range.last() == Id<Word>(1_000_000_000_006)
   expect range.count() == 1_000_000_000_000
+}
+
+// A call that walked the range would run out of time.
+test "get, last and count don't walk any long range, at any position" (start: u32, position: u32) {
+  end = (1 << 56) - Int(start)
+  range = Range<Word>(Id(start), Id(end))
+  expect range.count() == end - start and range.last() == Id<Word>(end - 1)
+  expect range.get(position) == Id<Word>(Int(start) + position)
+  expect range.get(range.count() - 1 - position) == Id<Word>(end - 1 - position)
+  expect range.get(each(range.count() + position, -1 - Int(position))) is none
 }
