@@ -1,5 +1,5 @@
 import typedvec { Id, Refusal, Vector }
-import ./helpers { Word, ids_of, shown, words_of }
+import ./helpers { Word, ids_of, range_of, shown, words_of }
 
 data Loan {}
 
@@ -63,4 +63,24 @@ test "a renumbering from before the table grew can be composed with one from aft
   expect shown(removal.grown_to(4).then(sort)) == "2 - 3"
   expect removal.grown_to(1) fails Refusal.wrong_size(2, 1)
   expect shown(removal) == "0 - 1" and removal.new_size() == 2
+}
+
+test "the inverse of an append removes the table's own items, and leaves the appended ones" {
+  var words = words_of("a b c")
+  appended = words.append(words_of("x y"))
+  back = appended.inverse()
+  expect shown(appended) == "3 4" and shown(back) == "- - - 0 1"
+  expect back.removed() == ids_of([0, 1, 2])
+  words.renumber(back)
+  expect words.items == ["x", "y"]
+}
+
+test "an appended copy that's merged away keeps its ids and ranges, but none of its rows" {
+  var words = words_of("a b"), heights = Vector<Word, Int>.of([1, 2])
+  both = words.append(copy words).then(words.deduplicate())
+  expect shown(both) == "0 1" and both.removed() == []
+  expect both.apply_to_range(range_of(0, 2)) == :whole(range_of(0, 2))
+  expect heights.renumbered(both, 0).items == [0, 0]
+  expect heights.renumber(both) fails refusal
+    and "{refusal}" == "the renumbering leaves 2 places with no item"
 }

@@ -129,3 +129,29 @@ test "a pinned item can still be removed from its table directly" {
   graph.pin([words.id(Id(1))])
   expect shown(rows.remove(ids_of([1]))) == "0 - 1"
 }
+
+test "a copy of a graph has the pins from before it, and then its own" {
+  var graph = Graph.new()
+  words = graph.add(words_of("a b c d"))
+  graph.pin([words.id(Id(0))])
+  var copied = copy graph
+  graph.pin([words.id(Id(1))])
+  copied.pin([words.id(Id(2))])
+  expect shown(graph.sweep([]).renumbering(words)) == "0 1 - -"
+  expect shown(copied.sweep([]).renumbering(words)) == "0 - 1 -"
+}
+
+test "a table that's added twice is two tables, and a pin holds in only one" {
+  rows = words_of("a b c")
+  var graph = Graph.new()
+  first = graph.add(rows)
+  second = graph.add(rows)
+  graph.pin([first.id(Id(1))])
+
+  swept = graph.sweep([])
+  expect shown(swept.renumbering(first)) == "- 0 -" and shown(swept.renumbering(second)) == "- - -"
+
+  cascaded = graph.cascade([second.id(Id(1))])
+  expect shown(cascaded.renumbering(first)) == "0 1 2"
+  expect shown(cascaded.renumbering(second)) == "0 - 1"
+}

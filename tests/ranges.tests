@@ -1,4 +1,4 @@
-import typedvec { Id, Range, Refusal }
+import typedvec { Id, Range, Refusal, Renumbering }
 import ./helpers { Word, ids_of, words_of }
 
 fn range(start: Size, end: Size) -> Range<Word> { Range(Id(start), Id(end)) }
@@ -50,4 +50,11 @@ test "pieces that come together again are one range, as they are under the compo
 test "a range that runs past the end is refused" {
   var words = words_of("ash elm")
   expect words.sort().apply_to_range(range(1, 3)) fails Refusal.unknown_id(2, 2)
+}
+
+test "pieces are joined across an empty one, but not where they overlap" {
+  same = Renumbering.identity<Word>(5)
+  expect same.apply_to_pieces([range(0, 2), range(4, 4), range(2, 3)]) == :whole(range(0, 3))
+  expect same.apply_to_pieces([range(0, 2), range(1, 3)]) == :pieces([range(0, 2), range(1, 3)])
+  expect same.apply_to_pieces([]) == :empty
 }

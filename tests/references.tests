@@ -22,6 +22,13 @@ test "renumber_ids changes all of the references or none of them" {
   expect ids == ids_of([0, 1, 1])
 }
 
+test "renumber_ids says how many references would dangle" {
+  var words = words_of("a b c"), ids = ids_of([0, 1])
+  expect typedvec.renumber_ids(edit ids, words.remove(ids_of([1]))) fails refusal
+    and "{refusal}" == "1 reference would dangle"
+  expect ids == ids_of([0, 1])
+}
+
 test "references that dangle can be dropped" {
   var ids = ids_of([1, 3, 2, 1])
   expect typedvec.renumber_or_drop(edit ids, tidying()) == [0, 3]

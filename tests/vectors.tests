@@ -72,3 +72,19 @@ test "get, last and count don't walk any long range, at any position" (start: u3
   expect range.get(range.count() - 1 - position) == Id<Word>(end - 1 - position)
   expect range.get(each(range.count() + position, -1 - Int(position))) is none
 }
+
+test "a range that's partly used up answers for the ids that are left" {
+  var range = Range<Word>(Id(5), Id(9))
+  expect range.next() == Id<Word>(5) and range.next() == Id<Word>(6)
+  expect range.get(0) == Id<Word>(7) and range.get(2) is none
+  expect range.last() == Id<Word>(8) and range.count() == 2 and not range.has(Id(6))
+}
+
+type Vertex = Int
+type Face = Int
+
+test "two aliases of one type are one tag, so a vertex's id reads a face" {
+  var vertices = Vector<Vertex, Text>.new()
+  vertex = vertices.push("v")
+  expect Vector<Face, Text>.of(["f"]).at(vertex) == "f"
+}
