@@ -1,5 +1,5 @@
 // After a change to a table, an id reaches the same item as before, or its chosen duplicate, or is
-// reported removed.
+// reported removed. For the sorts, that's in sorting.stet.
 part of proved
 
 pub fn retain_keeps_items(edit table: Vector<A, Int>, flags: [Bool], id: Id<A>) -> Id<A>? {
@@ -55,15 +55,6 @@ pub fn deduplicate_keeps_keys(edit table: Vector<A, (Int, Int)>, id: Id<A>) -> I
     and table.get(new_id) == (old table.items).first_where(item => item.0 == (old table).at(id).0)
 
   table.deduplicate_by(item => item.0).apply(id)
-}
-
-pub fn sorts_keep_items(edit table: Vector<A, (Int, Int)>, id: Id<A>) -> Id<A>? {
-  require table.has(id)
-  claim never panics
-  claim succeeds and result is some(new_id) and table.get(new_id) == some((old table).at(id))
-
-  by_key = table.sort_by(item => item.0)
-  by_key.then(table.sort_with((a, b) => a.1 > b.1)).apply(id)
 }
 
 pub fn failing_keys_change_nothing(edit table: Vector<A, Id<A>>, keys: [Int], way: Int) {

@@ -150,6 +150,8 @@ pub fn removing_a_subtree_keeps_parents(
   var graph = Graph.new()
   nodes = graph.add(parents)
   graph.follow(nodes, parents, (_, parent) => [nodes.id(parent)])
+
+  // The cascade's claims are about links, and each row has just one, which leads to its parent.
   prove graph.links.size == parents.items.size
   prove every number, link in graph.links {
     link.is_id and link.from == number and link.to.start == parents.items[number].number
@@ -157,12 +159,16 @@ pub fn removing_a_subtree_keeps_parents(
 
   moved = graph.cascade([nodes.id(top)]).renumbering(nodes)
 
+  // A cascade leaves no followed id dangling, so a row that's kept has a parent that's kept.
   prove every number, parent in parents.items {
     if moved.is_kept[number] { moved.is_kept[parent.number] }
   }
 
   back = moved.inverse()
   parents.renumber(moved)
+
+  // The inverse names the kept row that each one came from. So each still holds the old id of a
+  // kept parent, and `renumber_ids` can't be refused.
   prove every number, parent in parents.items {
     back.targets[number] is some(source)
       and moved.moves(source.number, number)

@@ -11,37 +11,47 @@ pub proof fn an_id_reads_its_position(table: Vector<A, Int>, id: Id<A>) {
   }
 }
 
-pub proof fn a_range_reads_its_positions(table: Vector<A, Int>, range: Range<A>, id: Id<A>) {
+pub proof fn a_range_reads_its_positions(table: Vector<A, Int>, range: Range<A>) {
   require range.end.number <= table.items.size
   claim table.slice(range).size == range.size()
-  claim range.has(id) == (0 <= id.number - range.start.number < range.size())
   claim table.slice(range) == table.items[range.start.number..range.end.number]
 }
 
-// A range gives the id at each position, its last id and its count, whatever its length.
-pub fn a_range_knows_its_ids(range: Range<A>, position: Int, id: Id<A>) -> RangeAnswers {
-  spec start = range.start.number
-  spec end = range.end.number
+// A range's own calls give the right answers, whatever its length. These laws aren't `proof fn`s,
+// since one of those says nothing about a call that panics.
+
+pub fn a_range_has_just_its_ids(range: Range<A>, id: Id<A>) -> Bool {
   claim never panics
-  claim result.count == end - start and result.has == (start <= id.number < end)
-  claim if result.picked is some(picked) {
-    picked.number == start + position and range.has(picked)
-  } else {
-    position < 0 or start + position >= end
-  }
+  claim result == (range.start.number <= id.number < range.end.number)
 
-  claim if result.last is some(last) {
-    last.number == end - 1 and start < end
-  } else {
-    start == end
-  }
-
-  RangeAnswers {
-    picked: range.get(position),
-    last: range.last(),
-    count: range.count(),
-    has: range.has(id),
-  }
+  range.has(id)
 }
 
-pub data RangeAnswers { picked: Id<A>?, last: Id<A>?, count: Int, has: Bool }
+pub fn a_range_counts_its_ids(range: Range<A>) -> Int {
+  claim never panics
+  claim result == range.end.number - range.start.number
+
+  range.count()
+}
+
+pub fn a_range_gives_the_id_at_a_position(range: Range<A>, position: Int) -> Id<A>? {
+  claim never panics
+  claim if result is some(id) {
+    id.number == range.start.number + position and range.has(id)
+  } else {
+    position < 0 or range.start.number + position >= range.end.number
+  }
+
+  range.get(position)
+}
+
+pub fn a_range_gives_its_last_id(range: Range<A>) -> Id<A>? {
+  claim never panics
+  claim if result is some(id) {
+    id.number == range.end.number - 1 and range.start.number < range.end.number
+  } else {
+    range.start.number == range.end.number
+  }
+
+  range.last()
+}

@@ -1,5 +1,6 @@
-// Each sort puts the items in order, and keeps ties as they were. A row here is its rank and
-// something else, since ranks can stand for any valid order.
+// Each sort puts the items in order, and keeps ties as they were. `is_reordering` says that each id
+// still reaches its item. A row here is its rank and something else, since ranks can stand for any
+// valid order.
 part of proved
 
 pub fn sort_is_stable(edit table: Vector<A, Int>) -> Renumbering<A, A> {
@@ -11,6 +12,7 @@ pub fn sort_is_stable(edit table: Vector<A, Int>) -> Renumbering<A, A> {
 }
 
 pub fn sort_by_is_stable(edit table: Vector<A, (Int, Int)>) -> Renumbering<A, A> {
+  claim never panics
   claim result.is_reordering(old table.items, table.items)
   claim result.sorts_stably((old table.items).map(row => row.0))
 
@@ -18,6 +20,7 @@ pub fn sort_by_is_stable(edit table: Vector<A, (Int, Int)>) -> Renumbering<A, A>
 }
 
 pub fn sort_with_is_stable(edit table: Vector<A, (Int, Int)>) -> Renumbering<A, A> {
+  claim never panics
   claim result.is_reordering(old table.items, table.items)
   claim result.sorts_stably((old table.items).map(row => row.0))
 
