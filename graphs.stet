@@ -1,9 +1,6 @@
 // Works out which rows of several tables to remove, by following the references between them.
 import ./ids { Id, Range }
-import ./links {
-  Link, Span, covers, dependents, is_closed, is_dependent, is_reachable, links_fit, reached,
-  spans_fit,
-}
+import ./links { Link, Span, covers, is_closed, is_dependent, is_reachable, links_fit, spans_fit }
 import ./refusals { Refusal }
 import ./renumberings { Renumbering }
 import ./vectors { Vector }
@@ -151,7 +148,8 @@ pub fn Graph.sweep(self, roots: [Reference]) -> Removal fails Refusal {
     every pin in @pins { pin.is_flagged(result.is_kept) }
   }
 
-  Removal { places: @places, is_kept: reached(@row_count, @links, spans_of(roots) + @pins) }
+  is_kept = links.flag_reachable(@row_count, @links, spans_of(roots) + @pins)
+  Removal { places: @places, is_kept }
 }
 
 // Removes the named items, and each row that holds the id of a removed one. A range only shrinks.
@@ -187,7 +185,7 @@ pub fn Graph.cascade(self, named: [Reference]) -> Removal fails Refusal {
   }
 
   named_rows = spans_of(named)
-  is_removed = dependents(@row_count, @links, named_rows)
+  is_removed = links.flag_dependents(@row_count, @links, named_rows)
   if links.lowest_flagged(@pins, is_removed) is some(lowest) {
     // The refusal is for a pinned item that was named, if there is one.
     is_named = links.covered(@row_count, named_rows)

@@ -9,7 +9,7 @@ internal data Link { from: Size, to: Span, is_id: Bool }
 
 // Flags each of `size` rows that's a start, or that links lead to from one. It goes through each
 // link at most once, and skips what earlier spans have covered.
-internal fn reached(size: Size, links: [Link], starts: [Span]) -> List<Bool> {
+internal fn flag_reachable(size: Size, links: [Link], starts: [Span]) -> List<Bool> {
   proved require links_fit(links, size) and spans_fit(starts, size)
   claim never panics
   claim terminates
@@ -17,85 +17,99 @@ internal fn reached(size: Size, links: [Link], starts: [Span]) -> List<Bool> {
   claim every row, flag in result { flag == is_reachable(links, starts, row) }
 
   index = Index.of(size, links)
-  var is_reached = List.filled(size, false), pending = List<Size>()
-  var skip_to = List<Size>.filled(size, 0)
+  var search = Search.new(size)
   for done, span in starts {
-    invariant skips_only_flagged(skip_to, is_reached)
-
     proof a_start_is_reachable(links, starts, done)
-    reach(edit is_reached, edit skip_to, edit pending, span)
+    search.visit(span)
   }
 
-  while pending.pop() is some(row) {
-    decreases pending.size + is_reached.count(flag => not flag)
-    invariant is_reached.size == size and are_flagged(pending, is_reached)
+  while search.pending.pop() is some(row) {
+    decreases search.pending.size + search.is_reached.count(flag => not flag)
+    invariant search.is_reached.size == size
 
     // Only reachable rows are flagged, and once none is pending, no start or link has been missed.
-    invariant are_reachable(links, starts, is_reached)
-    invariant every span in starts { span.is_flagged(is_reached) }
-    invariant every link in links { link.is_followed(is_reached) or pending.has(link.from) }
+    invariant are_reachable(links, starts, search.is_reached)
+    invariant every span in starts { span.is_flagged(search.is_reached) }
+    invariant every link in links {
+      link.stays_within(search.is_reached) or search.pending.has(link.from)
+    }
 
-    spec work_left = pending.size + is_reached.count(flag => not flag)
+    spec work_left = search.pending.size + search.is_reached.count(flag => not flag)
     var next = index.last[row]
     while next is some(at) {
       decreases if next is some(position) { position + 1 } else { 0 }
-      invariant pending.size + is_reached.count(flag => not flag) == work_left
-      invariant is_reached.size == size and are_flagged(pending, is_reached) and is_reached[row]
-      invariant skips_only_flagged(skip_to, is_reached)
+      invariant search.pending.size + search.is_reached.count(flag => not flag) == work_left
+      invariant search.is_reached.size == size and search.is_reached[row]
       invariant if next is some(position) { position < links.size and links[position].from == row }
-      invariant are_reachable(links, starts, is_reached)
+      invariant are_reachable(links, starts, search.is_reached)
       invariant every position, link in links {
-        link.is_followed(is_reached)
-          or pending.has(link.from)
+        link.stays_within(search.is_reached)
+          or search.pending.has(link.from)
           or (link.from == row and next is some(last) and position <= last)
       }
 
       proof a_link_leads_on(links, starts, at)
-      reach(edit is_reached, edit skip_to, edit pending, links[at].to)
+      search.visit(links[at].to)
       next = index.previous[at]
     }
   }
 
-  proof closed_flags_miss_nothing(links, starts, is_reached)
-  is_reached
+  proof closed_flags_miss_nothing(links, starts, search.is_reached)
+  take search.is_reached
 }
 
-// Flags a span's rows. Those that are new are pending until their own links have been followed.
+// How far a search along the links has got.
+type Search {
+  is_reached: List<Bool>,
+  // The rows that have been reached, but whose own links haven't been followed yet.
+  pending: List<Size>,
+  // All the rows from `row` up to `skip_to[row]` have been reached, so a span can jump over them.
+  // The Box keeps this record small enough for registers. Without it, a sweep is up to 10% slower.
+  skip_to: Box<List<Size>>,
+}
+  claim are_flagged(@pending, @is_reached) and skips_only_flagged(@skip_to, @is_reached)
+
+fn Search.new(size: Size) -> Search {
+  Search {
+    is_reached: List.filled(size, false),
+    pending: [],
+    skip_to: Box.of(List<Size>.filled(size, 0)),
+  }
+}
+
+// Flags a span's rows, and makes those that are new pending.
 //
-// All the rows from `row` up to `skip_to[row]` are flagged already, so it jumps over them. Each row
-// that it jumps from then skips to the span's end. That at least doubles the jump, unless the jump
-// had covered half of what was left, so n rows and spans take at most about n log n jumps in all.
-fn reach(edit is_reached: [Bool], edit skip_to: [Size], edit pending: List<Size>, span: Span) {
-  proved require span.end <= is_reached.size and are_flagged(pending, is_reached)
-  proved require skips_only_flagged(skip_to, is_reached)
-  claim skips_only_flagged(skip_to, is_reached)
-  claim every row, flag in is_reached { flag == ((old is_reached)[row] or span.has(row)) }
-  claim every row, flag in is_reached {
-    if flag and not (old is_reached)[row] { pending.has(row) }
+// Each row that it jumps from then skips to the span's end. That at least doubles the jump, unless
+// the jump had covered half of what was left, so n rows and spans take at most about n log n jumps.
+fn Search.visit(edit self, span: Span) {
+  proved require span.end <= @is_reached.size
+  claim @is_reached.size == old @is_reached.size
+  claim every row, flag in @is_reached { flag == ((old @is_reached)[row] or span.has(row)) }
+  claim every row, flag in @is_reached {
+    if flag and not (old @is_reached)[row] { @pending.has(row) }
   }
 
-  claim every row in old pending { pending.has(row) }
-  claim are_flagged(pending, is_reached)
-  claim pending.size + is_reached.count(flag => not flag)
-    == old pending.size + (old is_reached).count(flag => not flag)
+  claim every row in old @pending { @pending.has(row) }
+  claim @pending.size + @is_reached.count(flag => not flag)
+    == old @pending.size + (old @is_reached).count(flag => not flag)
 
   var row = span.start
   while row < span.end {
     // The new skips run ahead of the flags, but only as far as the span's end.
-    invariant skip_to.size == is_reached.size and every from, end in skip_to {
-      end == (old skip_to)[from]
-        or (span.start <= from < row and end == max((old skip_to)[from], span.end))
+    invariant @skip_to.size == @is_reached.size and every from, end in @skip_to {
+      end == (old @skip_to)[from]
+        or (span.start <= from < row and end == max((old @skip_to)[from], span.end))
     }
 
-    if not is_reached[row] {
-      is_reached[row] = true
-      pending.push(row)
+    if not @is_reached[row] {
+      @is_reached[row] = true
+      @pending.push(row)
     }
 
     // An id stops here, so chains of ids never touch `skip_to`.
     if row + 1 == span.end { break }
-    next = max(row + 1, skip_to[row])
-    skip_to[row] = max(next, span.end)
+    next = max(row + 1, @skip_to[row])
+    @skip_to[row] = max(next, span.end)
     row = next
   }
 }
@@ -125,7 +139,7 @@ fn Index.of(size: Size, links: [Link]) -> Index {
 }
 
 // Flags each of `size` rows that's named, or from which a chain of ids leads to one that is.
-internal fn dependents(size: Size, links: [Link], named: [Span]) -> List<Bool> {
+internal fn flag_dependents(size: Size, links: [Link], named: [Span]) -> List<Bool> {
   proved require links_fit(links, size) and spans_fit(named, size)
   claim never panics
   claim result.size == size
@@ -136,7 +150,7 @@ internal fn dependents(size: Size, links: [Link], named: [Span]) -> List<Bool> {
 
   reversed = to_holders(links)
   proof dependents_are_reachable_backward(links, reversed, named, size)
-  reached(size, reversed, named)
+  flag_reachable(size, reversed, named)
 }
 
 // Returns a link from each row to each of those that hold its id.
@@ -202,6 +216,8 @@ internal fn lowest_flagged(spans: [Span], flags: [Bool]) -> Size? {
 
 // The claims are written in terms of these definitions, which are never compiled.
 
+// A number of links in a chain. `any steps: Int` would only cover 64 bits, so a proof couldn't
+// always take one more step. An Int in a `spec data` has no limit.
 internal spec data Steps { count: Int }
 
 // Whether a row is a start, or links lead to it from one.
@@ -255,7 +271,7 @@ spec fn Link.reverses(self, link: Link) -> Bool {
 // Whether the starts are flagged, and so is all that a flagged row links to.
 internal spec fn is_closed(links: [Link], starts: [Span], flags: [Bool]) -> Bool {
   (every span in starts { span.is_flagged(flags) })
-    and every link in links { link.is_followed(flags) }
+    and every link in links { link.stays_within(flags) }
 }
 
 internal spec fn links_fit(links: [Link], size: Int) -> Bool {
@@ -280,7 +296,8 @@ internal spec fn Span.is_flagged(self, flags: [Bool]) -> Bool {
   every row in @start..@end { row < flags.size and flags[row] }
 }
 
-spec fn Link.is_followed(self, flags: [Bool]) -> Bool {
+// Whether all that the link leads to is flagged, if its own row is.
+spec fn Link.stays_within(self, flags: [Bool]) -> Bool {
   @from < flags.size and (not flags[@from] or @to.is_flagged(flags))
 }
 
