@@ -186,10 +186,11 @@ pub fn Graph.cascade(self, named: [Reference]) -> Removal fails Refusal {
 
   named_rows = spans_of(named)
   is_removed = links.flag_dependents(@row_count, @links, named_rows)
-  if links.lowest_flagged(@pins, is_removed) is some(lowest) {
+  is_pinned = links.flag_covered(@row_count, @pins)
+  if links.lowest_in_both(is_pinned, is_removed) is some(lowest) {
     // The refusal is for a pinned item that was named, if there is one.
-    is_named = links.covered(@row_count, named_rows)
-    fail @pin_refusal(links.lowest_flagged(@pins, is_named) else lowest)
+    is_named = links.flag_covered(@row_count, named_rows)
+    fail @pin_refusal(links.lowest_in_both(is_pinned, is_named) else lowest)
   }
 
   Removal { places: @places, is_kept: is_removed.map(removed => not removed) }

@@ -166,7 +166,10 @@ fn to_holders(links: [Link]) -> List<Link> {
 }
 
 // Flags each of `size` rows that's in any of the spans, in one pass however much they overlap.
-internal fn covered(size: Size, spans: [Span]) -> List<Bool> {
+//
+// A search with no links would give the same flags, but more slowly. It has to act on each span as
+// it finds it, so it needs its skips and pending rows. Here all the spans are known at the start.
+internal fn flag_covered(size: Size, spans: [Span]) -> List<Bool> {
   proved require spans_fit(spans, size)
   claim never panics
   claim result.size == size and every row, flag in result { flag == covers(spans, row) }
@@ -198,17 +201,17 @@ internal fn covered(size: Size, spans: [Span]) -> List<Bool> {
   flags
 }
 
-// Returns the lowest row that's both flagged and in any of the spans.
-internal fn lowest_flagged(spans: [Span], flags: [Bool]) -> Size? {
-  proved require spans_fit(spans, flags.size)
+// Returns the lowest row that's flagged in both lists.
+internal fn lowest_in_both(first: [Bool], second: [Bool]) -> Size? {
+  proved require first.size == second.size
   claim never panics
-  claim if result is some(row) { row < flags.size and flags[row] and covers(spans, row) }
-  claim every row, flag in flags {
-    if flag and covers(spans, row) { result is some(found) and found <= row }
+  claim if result is some(row) { row < first.size and first[row] and second[row] }
+  claim every row, flag in first {
+    if flag and second[row] { result is some(found) and found <= row }
   }
 
-  for row, is_covered in covered(flags.size, spans) {
-    if is_covered and flags[row] { return row }
+  for row, flag in first {
+    if flag and second[row] { return row }
   }
 
   none
