@@ -1,6 +1,8 @@
 // Works out which rows of several tables to remove, by following the references between them.
 import ./ids { Id, Range }
-import ./links { Link, Span, covers, is_closed, is_dependent, is_reachable, links_fit, spans_fit }
+import ./links {
+  Link, Span, covers, is_closed, is_dependent, is_reachable, links_fit, max_rows, spans_fit,
+}
 import ./refusals { Refusal }
 import ./renumberings { Renumbering }
 import ./vectors { Vector }
@@ -37,10 +39,12 @@ pub type Table<Tag> { internal readonly place: Place }
 pub type Reference {
   internal readonly place: Place,
   internal readonly start: Size,
+  // An id may be the largest Size, and then ends one past it. That has to be refused like any other
+  // unknown id, and would panic if this were a Size.
   internal readonly end: Int,
   internal readonly is_id: Bool,
 }
-  claim if @is_id { @end == @start + 1 } else { @start <= @end <= 1 << 56 }
+  claim if @is_id { @end == @start + 1 } else { @start <= @end <= max_rows }
 
 // Says which rows of a graph's tables are to go. No table has changed yet.
 pub type Removal { internal readonly places: List<Place>, internal readonly is_kept: List<Bool> }
@@ -273,7 +277,7 @@ spec fn Graph.is_first_to_block(self, named: [Span], row: Int) -> Bool {
 internal spec fn Reference.rows(self) -> Span {
   start = @place.first_row + @start
   end = @place.first_row + @end
-  if start <= end <= 1 << 56 { Span { start, end } } else { Span { start: 0, end: 0 } }
+  if start <= end <= max_rows { Span { start, end } } else { Span { start: 0, end: 0 } }
 }
 
 internal spec fn rows_in(references: [Reference]) -> List<Span> {
@@ -282,7 +286,7 @@ internal spec fn rows_in(references: [Reference]) -> List<Span> {
 
 // The links for the references that one row holds.
 internal spec fn links_from(from: Int, references: [Reference]) -> List<Link> {
-  if not 0 <= from <= 1 << 56 { return [] }
+  if not 0 <= from <= max_rows { return [] }
   references.map(reference => Link { from, to: reference.rows(), is_id: reference.is_id })
 }
 

@@ -1,6 +1,10 @@
 // Links between numbered rows, and a search along them. The standard `graph` package would limit
 // the rows and links to 2^30, and would store a link for each item of a range.
 
+// The most rows that a graph can have, since a row's number is a Size. A proof's arithmetic has no
+// limit, so a claim has to name this one wherever a sum is stored as a Size.
+internal const max_rows = Size.largest()
+
 // The rows from `start` up to, but not including, `end`.
 internal data Span { start: Size, end: Size }
 
@@ -155,7 +159,7 @@ internal fn flag_dependents(size: Size, links: [Link], named: [Span]) -> List<Bo
 
 // Returns a link from each row to each of those that hold its id.
 fn to_holders(links: [Link]) -> List<Link> {
-  proved require every link in links { link.from < 1 << 56 }
+  proved require every link in links { link.from < max_rows }
   claim reverses_ids(links, result)
 
   links.filter(link => link.is_id).map(link => Link {

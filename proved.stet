@@ -3,7 +3,7 @@
 // claim on that call. The laws are only here for their proofs, and users can't import them.
 import ./graphs { Graph, Reference, Removal, Table, rows_in }
 import ./ids { Id, Range }
-import ./links { Link, is_dependent, is_reachable }
+import ./links { Link, is_dependent, is_reachable, max_rows }
 import ./refusals { Refusal, is_first_unknown }
 import ./renumberings { Renumbering }
 import ./survivors { Survivors, are_maximal, numbers_in }

@@ -72,7 +72,7 @@ pub proof fn each_reference_is_followed(
   row: Size,
   at: Size,
 ) {
-  require table.place.first_row + held.size <= 1 << 56, row < held.size, at < held[row].size
+  require table.place.first_row + held.size <= max_rows, row < held.size, at < held[row].size
   decreases held.size
   claim is_followed(
     links_of(table.place.first_row, held),
