@@ -1,5 +1,5 @@
 import typedvec { Id, Refusal, Vector }
-import ./helpers { Word, ids_of, range_of, shown, words_of }
+import ./helpers { Ticket, Word, ids_of, range_of, shown, words_of }
 
 data Loan {}
 
@@ -32,8 +32,6 @@ test "parallel tables are appended only if their rows would line up" {
   heights.append_parallel(edit more, renumbering)
   expect heights.items == [1, 2, 3, 4] and short.items == [1] and more.is_empty()
 }
-
-unique type Ticket { seat: Int }
 
 test "rows that can't be copied outlive a refusal, so the call can be tried again" {
   var words = words_of("ash")

@@ -1,6 +1,13 @@
 import typedvec { Id, Range, Renumbering, Vector }
 
+// The tag of most tables in the tests.
 pub data Word {}
+
+// An item that can't be copied.
+pub unique type Ticket { pub seat: Int, pub partner: Id<Word> = Id(0) }
+
+// The failure of a caller's own closure.
+pub data Unsure {}
 
 pub fn words_of(text: Str) -> Vector<Word, Text> { Vector.of(text.words().map(word => Text(word))) }
 

@@ -1,6 +1,6 @@
 // Tables whose rows refer to each other, for the tests of sweeps and cascades.
 import typedvec { Graph, Id, Range, Removal, Table, Vector }
-import ./helpers { Word, ids_of, range_of, shown }
+import ./helpers { Word, ids_of, range_of, shown, words_of }
 
 // Makes a table in which each row lists some of the table's own ids.
 pub fn lists_of(rows: [List<Size>]) -> Vector<Word, List<Id<Word>>> {
@@ -12,6 +12,22 @@ pub fn graph_of(rows: Vector<Word, List<Id<Word>>>) -> (Graph, Table<Word>) {
   words = graph.add(rows)
   graph.follow(words, rows, (_, row) => words.ids(row))
   (graph, words)
+}
+
+pub data Face {}
+
+// The corners of three triangles, among six vertices.
+pub fn triangles() -> Vector<Face, List<Id<Word>>> {
+  Vector.of([ids_of([0, 2, 3]), ids_of([2, 3, 5]), ids_of([1, 2, 4])])
+}
+
+// Makes a graph of six vertices and these faces, in which each face refers to its corners.
+pub fn mesh(corners: Vector<Face, List<Id<Word>>>) -> (Graph, Table<Word>, Table<Face>) {
+  var graph = Graph.new()
+  vertices = graph.add(words_of("p q r s t u"))
+  faces = graph.add(corners)
+  graph.follow(faces, corners, (_, face) => vertices.ids(face))
+  (graph, vertices, faces)
 }
 
 pub data Function {}

@@ -1,7 +1,7 @@
 // Calls that have to be refused, for the chains in model.tests, which then check that the table is
 // as it was. The fault comes last where it can, so that a call which edits as it goes is caught.
 import typedvec { Id, Range, Refusal, Renumbering, Vector }
-import ./helpers { Word }
+import ./helpers { Unsure, Word }
 
 pub type Mistake =
   | unknown_id
@@ -93,8 +93,6 @@ fn give_wrong_size(edit table: Table, larger: Size) {
   expect table.append_parallel(edit other, reversal(2).grown_to(larger + 2)) fails both_are_short
   expect other.items == [7, 8]
 }
-
-data Unsure {}
 
 fn negated(item: Int, unsure_of: Int) -> Int {
   if item == unsure_of { fail Unsure {} }

@@ -1,21 +1,9 @@
-import typedvec { Graph, Id, Refusal, Table, Vector }
-import ./helpers { Word, ids_of, range_of, shown, words_of }
-import ./linked { Program, graph_of, lists_of }
-
-data Face {}
-
-fn mesh() -> (Graph, Table<Word>, Table<Face>) {
-  corners =
-    Vector<Face, List<Id<Word>>>.of([ids_of([0, 2, 3]), ids_of([2, 3, 5]), ids_of([1, 2, 4])])
-  var graph = Graph.new()
-  vertices = graph.add(words_of("p q r s t u"))
-  faces = graph.add(corners)
-  graph.follow(faces, corners, (_, face) => vertices.ids(face))
-  (graph, vertices, faces)
-}
+import typedvec { Graph, Id, Refusal }
+import ./helpers { ids_of, range_of, shown, words_of }
+import ./linked { Program, graph_of, lists_of, mesh, triangles }
 
 test "a sweep keeps a pinned item, even if no root leads to it" {
-  var (graph, vertices, faces) = mesh()
+  var (graph, vertices, faces) = mesh(triangles())
   graph.pin([vertices.id(Id(4))])
 
   swept = graph.sweep([faces.range(range_of(0, 2))])
@@ -59,7 +47,7 @@ test "a pin holds as tables and references are added" {
 }
 
 test "a cascade that names a pinned item is refused, and a later one still works" {
-  var (graph, vertices, faces) = mesh()
+  var (graph, vertices, faces) = mesh(triangles())
   graph.pin([vertices.id(Id(4))])
   expect graph.cascade([vertices.range(range_of(3, 6))]) fails Refusal.pinned(4, 0)
 
@@ -91,7 +79,7 @@ test "a cascade that reaches a pinned row by a chain of ids is refused" {
 }
 
 test "a pinned item that's named is refused ahead of one that's only reached" {
-  var (graph, vertices, faces) = mesh()
+  var (graph, vertices, faces) = mesh(triangles())
   graph.pin([faces.range(range_of(0, 3))])
   expect graph.cascade([vertices.id(Id(3))]) fails Refusal.pinned(0, 1)
   expect graph.cascade([vertices.id(Id(3)), faces.id(Id(2))]) fails Refusal.pinned(2, 1)

@@ -1,5 +1,5 @@
 import typedvec { Id, Refusal, Vector }
-import ./helpers { Word, ids_of, shown, words_of }
+import ./helpers { Ticket, Unsure, Word, ids_of, shown, words_of }
 
 test "removal says where each id went, and where each item came from" {
   var words = words_of("ash elm oak yew")
@@ -32,8 +32,6 @@ test "an id that the table never had is refused, and isn't reported removed" {
   expect renumbering.inverse().apply(Id(1)) fails Refusal.unknown_id(1, 1)
 }
 
-data Unsure {}
-
 test "a test that fails partway removes nothing" {
   var words = words_of("ash elm")
   expect words.retain((_, word) => if word == "elm" {
@@ -60,8 +58,6 @@ test "removed items can't be brought back from nothing" {
   expect words.renumber(renumbering.inverse()) fails Refusal.unfilled(2)
   expect words.items == ["oak"]
 }
-
-unique type Ticket { seat: Int }
 
 test "items are moved, so they needn't be copyable" {
   var tickets = Vector<Word, Ticket>.of([Ticket { seat: 1 }, Ticket { seat: 2 }])

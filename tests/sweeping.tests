@@ -1,18 +1,10 @@
-import typedvec { Graph, Id, Range, Renumbering, Vector }
-import ./helpers { Word, ids_of, range_of, shown, words_of }
-import ./linked { Program, graph_of, lists_of }
-
-data Face {}
+import typedvec { Graph, Id, Renumbering, Vector }
+import ./helpers { Ticket, Word, ids_of, range_of, shown, words_of }
+import ./linked { Face, Program, graph_of, lists_of, mesh, triangles }
 
 test "a sweep drops loose vertices, but only once it's applied" {
-  points = words_of("p q r s t u")
-  var colors = words_of("c0 c1 c2 c3 c4 c5")
-  var corners =
-    Vector<Face, List<Id<Word>>>.of([ids_of([0, 2, 3]), ids_of([2, 3, 5]), ids_of([1, 2, 4])])
-  var graph = Graph.new()
-  vertices = graph.add(points)
-  faces = graph.add(corners)
-  graph.follow(faces, corners, (_, face) => vertices.ids(face))
+  var colors = words_of("c0 c1 c2 c3 c4 c5"), corners = triangles()
+  (graph, vertices, faces) = mesh(corners)
 
   swept = graph.sweep([faces.range(range_of(0, 2))])
   moved = swept.renumbering(vertices)
@@ -74,8 +66,6 @@ test "a row's references may come from any of its parallel tables" {
   graph.follow(words, second, (_, row) => words.ids(row))
   expect shown(graph.sweep([words.id(Id(0))]).renumbering(words)) == "0 - 1 2"
 }
-
-unique type Ticket { seat: Int, partner: Id<Word> }
 
 test "rows that can't be copied can be followed and removed" {
   var tickets = Vector<Word, Ticket>.new()

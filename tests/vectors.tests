@@ -1,6 +1,5 @@
 import typedvec { Id, Range, Vector }
-
-data Word {}
+import ./helpers { Word }
 
 test "an id reaches the item that was pushed, and can change it" {
   var words = Vector<Word, Text>.new()
