@@ -1,20 +1,12 @@
 // Sweeps and cascades along very long chains and among very many pins, checks the answers, and
 // prints how long each took. An argument sets the number of rows.
 import typedvec { Graph, Id, Refusal, Renumbering, Table, Vector }
+import ./harness { read_size, verify_in_time }
 
 data Row {}
-data Wrong { what: Text }
 
 // Ten seconds for five million rows, from the first `add` to the last renumbering.
 const time_limit_per_row = 2us
-
-fn verify_in_time<E>(what: Str, size: Size, is_right: fn() -> Bool fails E) fails Wrong | E {
-  start = Clock.monotonic()
-  if not is_right() { fail Wrong { what } }
-  elapsed = Clock.monotonic() - start
-  Console.print("{what.pad_end(32)} {elapsed.ms()} ms")
-  if elapsed > time_limit_per_row * size { fail Wrong { what: "the time for {what}" } }
-}
 
 // Each row refers to the one that's `step` away from it, so the chain leads from `head` to `tail`.
 fn check_chain(size: Size, step: Int, head: Id<Row>, tail: Id<Row>) {
@@ -22,12 +14,12 @@ fn check_chain(size: Size, step: Int, head: Id<Row>, tail: Id<Row>) {
     if number == tail.number { none } else { some(Id<Row>(number + step)) }
   }))
 
-  verify_in_time("sweep, with steps of {step}", size, () => {
+  verify_in_time("sweep, with steps of {step}", time_limit_per_row * size, () => {
     (graph, table) = graph_of(rows)
     graph.sweep([table.id(head)]).renumbering(table).new_size() == size
   })
 
-  verify_in_time("cascade, with steps of {step}", size, () => {
+  verify_in_time("cascade, with steps of {step}", time_limit_per_row * size, () => {
     (graph, table) = graph_of(rows)
     graph.cascade([table.id(tail)]).renumbering(table).new_size() == 0
   })
@@ -88,19 +80,13 @@ fn is_refused_across_tables(count: Size) -> Bool {
 }
 
 fn main() {
-  size = match Env.args() {
-    [] => 5_000_000
-    [text] => Size.of(text.to_int() else -1) else fail Wrong { what: "the size" }
-    else => fail Wrong { what: "the arguments" }
-  }
-
+  size = read_size(5_000_000)
   check_chain(size, -1, Id(size - 1), Id(0))
   check_chain(size, 1, Id(0), Id(size - 1))
-  verify_in_time("both, across {size / 10} tables", size, () => is_right_across_tables(size / 10))
-  verify_in_time("both, with each even row pinned", size, () => is_right_with_many_pins(size))
-  verify_in_time(
-    "refusal, across {size / 10} tables",
-    size,
-    () => is_refused_across_tables(size / 10),
-  )
+
+  limit = time_limit_per_row * size
+  tables = size / 10
+  verify_in_time("both, across {tables} tables", limit, () => is_right_across_tables(tables))
+  verify_in_time("both, with each even row pinned", limit, () => is_right_with_many_pins(size))
+  verify_in_time("refusal, across {tables} tables", limit, () => is_refused_across_tables(tables))
 }

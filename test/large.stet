@@ -2,20 +2,9 @@
 // argument sets the table's size.
 import random
 import typedvec { Id, Renumbering, Vector }
+import ./harness { read_size, timed, verify }
 
 data Row {}
-data Wrong { what: Text }
-
-fn verify(what: Str, holds: Bool) {
-  if not holds { fail Wrong { what } }
-}
-
-fn timed<R, E>(what: Str, work: fn() -> R fails E) -> R fails E {
-  start = Clock.monotonic()
-  answer = work()
-  Console.print("{what.pad_end(24)} {(Clock.monotonic() - start).ms()} ms")
-  answer
-}
 
 // Appending has to cost what's added, and not what's there, or this would take hours.
 fn append_in_pairs(size: Size) {
@@ -58,12 +47,7 @@ fn check_ties(first: Vector<Row, Int>) {
 }
 
 fn main() {
-  size = match Env.args() {
-    [] => 1_000_000
-    [text] => Size.of(text.to_int() else -1) else fail Wrong { what: "the size" }
-    else => fail Wrong { what: "the arguments" }
-  }
-
+  size = read_size(1_000_000)
   var rng = random.new(1)
   first = Vector<Row, Int>.of(List.filled_by(size, _ => rng.below(size)))
   var table = copy first, parallel = first.map(value => [value; 3])

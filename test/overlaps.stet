@@ -2,10 +2,10 @@
 // took. If a range cost its length, each would take from 20 seconds to minutes.
 import random
 import typedvec { Graph, Id, Range, Refusal, Renumbering, Vector }
+import ./harness { verify_in_time }
 
 data Row {}
 data Face {}
-data Wrong { what: Text }
 
 // This is for everything from making the tables to checking the renumbering.
 const time_limit = 2s
@@ -13,14 +13,6 @@ const time_limit = 2s
 const million = 1_000_000
 const half = 500_000
 const repeats = 100_000
-
-fn verify_in_time<E>(what: Str, is_right: fn() -> Bool fails E) fails Wrong | E {
-  start = Clock.monotonic()
-  if not is_right() { fail Wrong { what } }
-  elapsed = Clock.monotonic() - start
-  Console.print("{what.pad_end(40)} {elapsed.ms()} ms")
-  if elapsed > time_limit { fail Wrong { what: "the time for {what}" } }
-}
 
 fn range_of<Tag>(start: Size, end: Size) -> Range<Tag> { Range(Id(start), Id(end)) }
 
@@ -145,7 +137,7 @@ fn check_drawn_ranges() {
     for order in Order.all {
       ranges =
         List.filled_by(drawn_size, _ => shape.draw(edit rng)).sorted_by(range => order.key(range))
-      verify_in_time("{shape.name}, {order.name}", () => is_right_in_each_role(ranges))
+      verify_in_time("{shape.name}, {order.name}", time_limit, () => is_right_in_each_role(ranges))
     }
   }
 }
@@ -153,21 +145,25 @@ fn check_drawn_ranges() {
 fn check_known_answers() {
   first_half = range_of<Row>(0, half)
   second_half = range_of<Row>(half, million)
-  verify_in_time("instances of one mesh", instances_keep_their_faces)
-  verify_in_time("rows that hold all before them", () => {
+  verify_in_time("instances of one mesh", time_limit, instances_keep_their_faces)
+  verify_in_time("rows that hold all before them", time_limit, () => {
     keeps_just(swept_from(half - 1, number => range_of(0, number)), first_half)
   })
 
-  verify_in_time("rows that hold all after them", () => {
+  verify_in_time("rows that hold all after them", time_limit, () => {
     keeps_just(swept_from(half, number => range_of(number, million)), second_half)
   })
 
-  verify_in_time("sweep among pins", () => keeps_just(with_first_half_pinned(none), first_half))
-  verify_in_time("cascade beside pins", () => {
+  verify_in_time(
+    "sweep among pins",
+    time_limit,
+    () => keeps_just(with_first_half_pinned(none), first_half),
+  )
+  verify_in_time("cascade beside pins", time_limit, () => {
     keeps_just(with_first_half_pinned(second_half), first_half)
   })
 
-  verify_in_time("cascade into pins", () => {
+  verify_in_time("cascade into pins", time_limit, () => {
     _ = with_first_half_pinned(range_of<Row>(half - 1, million)) catch refusal {
       return "{refusal}" == "#499999 is pinned in table 0"
     }
