@@ -1,5 +1,5 @@
 import typedvec { Id, Refusal, Vector }
-import ./helpers { Ticket, Word, ids_of, range_of, shown, words_of }
+import ./helpers/common { Ticket, Word, ids_of, range_of, shown, words_of }
 
 data Loan {}
 

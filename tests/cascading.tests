@@ -1,6 +1,6 @@
 import typedvec { Graph, Id, Range, Vector }
-import ./helpers { Word, ids_of, range_of, shown }
-import ./linked { Program, graph_of, lists_of }
+import ./helpers/common { Word, ids_of, range_of, shown }
+import ./helpers/sample_graphs { Program, graph_of, lists_of }
 
 test "a cascade removes all that leads to a named item, and nothing if none is named" {
   (graph, words) = graph_of(lists_of([[3], [2], [1], [0, 5], [4, 5], []]))

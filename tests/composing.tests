@@ -1,5 +1,5 @@
 import typedvec { Refusal, Renumbering, Vector }
-import ./helpers { Word, ids_of, shown, words_of }
+import ./helpers/common { Word, ids_of, shown, words_of }
 
 test "three changes reach a parallel table in one step" {
   var words = words_of("yew ash oak yew elm"), heights = Vector<Word, Int>.of([1, 2, 3, 4, 5])

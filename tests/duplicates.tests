@@ -1,5 +1,5 @@
 import typedvec { Id, Refusal, Vector }
-import ./helpers { Word, ids_of, range_of, shown, words_of }
+import ./helpers/common { Word, ids_of, range_of, shown, words_of }
 
 test "equal items are merged into the first, even if they aren't neighbors" {
   var words = words_of("ash elm ash oak elm")
@@ -8,7 +8,7 @@ test "equal items are merged into the first, even if they aren't neighbors" {
   expect renumbering.removed() == []
 }
 
-test "a key can be a borrowed part of the item" {
+test "a key for duplicates can be a borrowed part of the item" {
   var words = words_of("ash elm alder")
   expect shown(words.deduplicate_by(word => word.first_bytes(1))) == "0 1 0"
   expect words.items == ["ash", "elm"]

@@ -1,7 +1,7 @@
 // Compares sweeps and cascades of generated tables with a slow model, which goes over every
 // reference again until nothing changes.
 import typedvec { Graph, Id, Reference, Refusal, Renumbering, Table, Vector }
-import ./helpers { Word, range_of }
+import ./helpers/common { Word, range_of }
 
 type TableSize = Int where 0 <= it <= 5
 type Sizes = List<TableSize> where 1 <= it.size <= 3

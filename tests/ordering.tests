@@ -1,6 +1,6 @@
 import random
 import typedvec { Refusal, Renumbering, Vector }
-import ./helpers { Word, ids_of, shown, words_of }
+import ./helpers/common { Word, ids_of, shown, words_of }
 
 test "sorting says where each id went, and a parallel table follows" {
   var words = words_of("oak ash yew elm"), heights = Vector<Word, Int>.of([40, 35, 20, 30])
@@ -81,7 +81,7 @@ test "ties keep their order in a table that's already sorted, or sorted backward
   }
 }
 
-test "a key can be a borrowed part of the item" {
+test "a key to sort by can be a borrowed part of the item" {
   var words = words_of("oak elm")
   expect shown(words.sort_by(word => word.last_bytes(1))) == "0 1"
 }

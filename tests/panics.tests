@@ -2,7 +2,7 @@
 import sim
 import tasks
 import typedvec { Graph, Id, Range, Renumbering }
-import ./helpers { Word, words_of }
+import ./helpers/common { Word, words_of }
 
 fn does_panic(work: concurrent fn()) -> Bool {
   sim.allow_panics(1)

@@ -1,6 +1,6 @@
 import typedvec { Graph, Id, Refusal }
-import ./helpers { ids_of, range_of, shown, words_of }
-import ./linked { Program, graph_of, lists_of, mesh, triangles }
+import ./helpers/common { ids_of, range_of, shown, words_of }
+import ./helpers/sample_graphs { Program, graph_of, lists_of, mesh, triangles }
 
 test "a sweep keeps a pinned item, even if no root leads to it" {
   var (graph, vertices, faces) = mesh(triangles())

@@ -1,5 +1,5 @@
 import typedvec { Id, Refusal, Renumbering, Vector }
-import ./helpers { Word, ids_of, words_of }
+import ./helpers/common { Word, ids_of, words_of }
 
 // Removes #1, and merges #3 into #0, so that the ids go to "0 - 1 0".
 fn tidying() -> Renumbering<Word, Word> {

@@ -1,5 +1,5 @@
 import typedvec { Id, Refusal, Vector }
-import ./helpers { Ticket, Unsure, Word, ids_of, shown, words_of }
+import ./helpers/common { Ticket, Unsure, Word, ids_of, shown, words_of }
 
 test "removal says where each id went, and where each item came from" {
   var words = words_of("ash elm oak yew")

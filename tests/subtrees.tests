@@ -1,6 +1,6 @@
 // Removes subtrees from tables that refer to themselves, by the calls that README.md shows.
 import typedvec { Graph, Id, Renumbering, Vector }
-import ./helpers { Word, ids_of, shown, words_of }
+import ./helpers/common { Word, ids_of, shown, words_of }
 
 fn remove_subtree(edit parents: Vector<Word, Id<Word>>, top: Id<Word>) -> Renumbering<Word, Word> {
   var graph = Graph.new()

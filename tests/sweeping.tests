@@ -1,6 +1,6 @@
 import typedvec { Graph, Id, Renumbering, Vector }
-import ./helpers { Ticket, Word, ids_of, range_of, shown, words_of }
-import ./linked { Face, Program, graph_of, lists_of, mesh, triangles }
+import ./helpers/common { Ticket, Word, ids_of, range_of, shown, words_of }
+import ./helpers/sample_graphs { Face, Program, graph_of, lists_of, mesh, triangles }
 
 test "a sweep drops loose vertices, but only once it's applied" {
   var colors = words_of("c0 c1 c2 c3 c4 c5"), corners = triangles()

@@ -1,3 +1,4 @@
+// Small tables, ids and ranges, and the types that several tests need.
 import typedvec { Id, Range, Renumbering, Vector }
 
 // The tag of most tables in the tests.

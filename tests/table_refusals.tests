@@ -1,18 +1,6 @@
+// Which of several faults a table or a renumbering names, and with which numbers.
 import typedvec { Id, Range, Refusal, Renumbering }
-import ./helpers { Word, ids_of, words_of }
-
-fn message(refusal: Refusal) -> Text { "{refusal}" }
-
-test message {
-  :unknown_id(4, 3)   => "there's no #4 in a table of size 3"
-  :wrong_size(3, 2)   => "expected a size of 3, but got 2"
-  :chosen_not_kept(1) => "#1 was chosen as a duplicate, but isn't kept itself"
-  :repeated_id(2)     => "#2 comes twice in the new order"
-  :unfilled(1)        => "the renumbering leaves 1 place with no item"
-  :not_an_append      => "the renumbering does more than append a table"
-  :dangling([0, 5])   => "2 references would dangle"
-  :pinned(2, 0)       => "#2 is pinned in table 0"
-}
+import ./helpers/common { Word, ids_of, words_of }
 
 // Takes a table of 3 to one of 2. In these tests, each number that a refusal could report by
 // mistake is different: the id, its position, the old size and the new one.

@@ -1,8 +1,8 @@
 // Runs generated changes on a Vector and on a plain list whose rows remember who they are, and so
 // needs no renumbering to say where an item went.
 import typedvec { Id, Range, Refusal, Renumbering, Survivors, Vector }
-import ./helpers { Word, ids_of }
-import ./mistakes { Excess, Mistake, expect_refusal }
+import ./helpers/common { Word, ids_of }
+import ./helpers/bad_calls { Excess, Mistake, expect_refusal }
 
 // With so few values, most tables have duplicates and ties.
 type Value = Int where 0 <= it < 6

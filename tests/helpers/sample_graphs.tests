@@ -1,6 +1,6 @@
 // Tables whose rows refer to each other, for the tests of sweeps and cascades.
 import typedvec { Graph, Id, Range, Removal, Table, Vector }
-import ./helpers { Word, ids_of, range_of, shown, words_of }
+import ./common { Word, ids_of, range_of, shown, words_of }
 
 // Makes a table in which each row lists some of the table's own ids.
 pub fn lists_of(rows: [List<Size>]) -> Vector<Word, List<Id<Word>>> {

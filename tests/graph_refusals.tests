@@ -1,7 +1,7 @@
-// What a sweep or a cascade refuses, and which of several faults it names.
+// What a graph refuses, and which of several faults it names.
 import typedvec { Graph, Id, Refusal, Removal, Vector }
-import ./helpers { Word, ids_of, range_of, shown, words_of }
-import ./linked { graph_of, lists_of }
+import ./helpers/common { Word, ids_of, range_of, shown, words_of }
+import ./helpers/sample_graphs { graph_of, lists_of }
 
 type Held = nothing | id(Size) | range(Size, Size)
 

@@ -1,7 +1,7 @@
-// Calls that have to be refused, for the chains in model.tests, which then check that the table is
-// as it was. The fault comes last where it can, so that a call which edits as it goes is caught.
+// Calls that have to be refused, for the chains in table_model.tests, which then check that the
+// table is as it was. The fault comes last where it can, to catch a call that edits as it goes.
 import typedvec { Id, Range, Refusal, Renumbering, Vector }
-import ./helpers { Unsure, Word }
+import ./common { Unsure, Word }
 
 pub type Mistake =
   | unknown_id
