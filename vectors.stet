@@ -1,11 +1,16 @@
-// A table whose items are reached by tagged ids.
+// A table whose items are reached by tagged ids. This file has its public calls, and moves.stet has
+// the private steps behind them.
 import ./ids { Id, Range }
 import ./refusals { Refusal, is_first_unknown }
 import ./renumberings { Renumbering }
 
+part moves
+
 // Tables that share a Tag share their ids, so give one Tag to a table and to those parallel to it.
 // A call that moves or drops rows doesn't update the ids inside them, even if they're its own.
 pub type Vector<Tag, T: Owned> { pub readonly items: List<T> }
+
+// Making a table, and reading and adding items. None of these calls changes an id.
 
 pub fn Vector.new() -> Vector<Tag, T> { Vector { items: [] } }
 
@@ -67,6 +72,8 @@ pub fn Vector.map<Tag, T: Owned, U: Owned, E>(self, make: fn(T) -> U fails E) ->
 }
 
 pub fn Vector.into_list(take self) -> List<T> { take @items }
+
+// Removing items.
 
 // Removes the items for which `keep` returns false. The rest stay in order.
 pub fn Vector.retain<Tag, T: Owned, E>(
@@ -133,34 +140,7 @@ pub fn Vector.rewrite<Tag, T: Owned, E>(
   @replace_or_remove(@items.map(change))
 }
 
-fn Vector.replace_or_remove(edit self, take changes: List<T?>) -> Renumbering<Tag, Tag> {
-  proved require changes.size == @items.size
-  claim result.old_size() == old @items.size and result.new_size() == @items.size
-  claim result.has_no_gaps() and result.merges_nothing() and result.keeps_order()
-  claim every number, change in old changes {
-    if result.targets[number] is some(id) {
-      identical(some(@items[id.number]), change)
-    } else {
-      change is none
-    }
-  }
-
-  is_kept = changes.map(change => change is not none)
-  for done, change in take changes {
-    if take change is some(item) { @items[done] = item }
-  }
-
-  @keep_flagged(is_kept)
-}
-
-fn Vector.keep_flagged(edit self, take is_kept: List<Bool>) -> Renumbering<Tag, Tag> {
-  proved require is_kept.size == @items.size
-  claim result.is_removal(old @items, @items) and result.is_kept == old is_kept
-
-  renumbering = renumberings.keeping<Tag>(is_kept)
-  @move_items(renumbering)
-  renumbering
-}
+// Merging duplicates.
 
 // Keeps the first of each set of equal items, wherever in the table the others are.
 //
@@ -196,32 +176,6 @@ pub fn Vector.deduplicate_by<Tag, T: Owned, K: Key + Copy, E>(
   @merge_chosen(first_occurrences<Tag, K>(@items.map(key)))
 }
 
-// For each key, finds the first one that's equal to it.
-fn first_occurrences<Tag, K: Key + Copy>(keys: [K]) -> List<Id<Tag>> {
-  claim result.size == keys.size and renumberings.are_final(result)
-  claim every number, first in result {
-    first.number <= number
-      and keys[first.number] == keys[number]
-      and every earlier in 0..first.number { keys[earlier] != keys[number] }
-  }
-
-  var firsts = Map<K, Id<Tag>>(), choices = List<Id<Tag>>()
-  choices.reserve(keys.size)
-  for number, key in keys {
-    invariant choices.size == number
-    invariant every seen, first in firsts { first.number < number and keys[first.number] == seen }
-    invariant every earlier in 0..number {
-      firsts.get(keys[earlier]) is some(first)
-        and first == choices[earlier]
-        and first.number <= earlier
-    }
-
-    choices.push(firsts.get_or_insert(key, Id(number)))
-  }
-
-  choices
-}
-
 // Merges each item into the duplicate that `choose` returns for it, which may come earlier or
 // later. An item is kept if it's its own choice. A chain of choices is refused, since it may be a
 // cycle.
@@ -246,15 +200,7 @@ pub fn Vector.merge_duplicates<Tag, T: Owned, E>(
   @merge_chosen(choices)
 }
 
-fn Vector.merge_chosen(edit self, choices: [Id<Tag>]) -> Renumbering<Tag, Tag> {
-  proved require choices.size == @items.size and renumberings.are_final(choices)
-  claim result.carries(old @items, @items) and result.has_no_gaps() and result.keeps_order()
-  claim result.follows(choices)
-
-  renumbering = renumberings.merging(choices)
-  @move_items(renumbering)
-  renumbering
-}
+// Sorting and reordering.
 
 // Sorts the items, and keeps equal ones in their order. One that has a NaN goes last, as in a List.
 pub fn Vector.sort<Tag, T: Owned + Ordered>(edit self) -> Renumbering<Tag, Tag> {
@@ -265,12 +211,6 @@ pub fn Vector.sort<Tag, T: Owned + Ordered>(edit self) -> Renumbering<Tag, Tag> 
 
   @sort_by(item => borrowed(item))
 }
-
-// The order that `sort` gives. Only an item that has a NaN differs from itself.
-spec fn must_precede<T: Ordered>(a: T, b: T) -> Bool { a == a and (b != b or a < b) }
-
-// Lets an item be its own key without being copied.
-fn borrowed<T>(item: T) -> read T { item }
 
 // Sorts the items by a key, and keeps those with equal keys in their order.
 pub fn Vector.sort_by<Tag, T: Owned, K: Ordered, E>(
@@ -333,15 +273,7 @@ pub fn Vector.reorder(edit self, order: [Id<Tag>]) -> Renumbering<Tag, Tag> fail
   @put_in_order(order)
 }
 
-fn Vector.put_in_order(edit self, order: [Id<Tag>]) -> Renumbering<Tag, Tag> {
-  proved require order.size == @items.size and renumberings.is_order(order)
-  claim result.is_reordering(old @items, @items)
-  claim every number, id in order { result.moves(id.number, number) }
-
-  renumbering = renumberings.ordering(order)
-  @move_items(renumbering)
-  renumbering
-}
+// Appending one table to another.
 
 // Moves another table's items to the end of this one, and returns where that table's ids went. The
 // other table may have a different tag.
@@ -397,6 +329,8 @@ pub fn Vector.append_parallel<Tag, T: Owned, Other>(
   @items.append(other.items.take())
 }
 
+// Applying a renumbering to a parallel table.
+
 // Makes the same change to this table that produced the renumbering in a parallel one. After a
 // merge it keeps only the chosen duplicate's row, and the others aren't reported as removed.
 pub fn Vector.renumber(edit self, renumbering: Renumbering<Tag, Tag>) fails Refusal {
@@ -443,78 +377,7 @@ pub fn Vector.renumbered<Tag, T: Owned + Copy, To>(
   }
 }
 
-// Every change of numbers comes through here, so a table can't disagree with its renumbering.
-fn Vector.move_items(edit self, renumbering: Renumbering<Tag, Tag>) {
-  proved require @items.size == renumbering.old_size() and renumbering.has_no_gaps()
-  claim renumbering.carries(old @items, @items)
+// The claims are written in terms of this definition, which is never compiled.
 
-  if renumbering.is_compaction() {
-    compact(edit @items, renumbering)
-  } else {
-    @items = unwrapped(scattered(@items.take(), renumbering))
-  }
-}
-
-// Closes up the items that are kept, in place, which takes no more memory.
-fn compact<Tag, T: Owned>(edit items: List<T>, renumbering: Renumbering<Tag, Tag>) {
-  proved require items.size == renumbering.old_size()
-  proved require renumbering.has_no_gaps() and renumbering.compacts()
-  claim renumbering.carries(old items, items)
-
-  var count = 0
-  for done, kept in renumbering.is_kept {
-    invariant items.size == old items.size and count == renumbering.kept_before(done)
-    invariant every number in done..items.size { identical(items[number], (old items)[number]) }
-    invariant every number in 0..done {
-      if renumbering.is_kept[number] and renumbering.targets[number] is some(id) {
-        id.number < count and identical(items[id.number], (old items)[number])
-      }
-    }
-
-    // Swapping every time, and only counting what's kept, saves a branch that's hard to predict.
-    items.swap(count, done)
-    count += Int(kept)
-  }
-
-  items.truncate(count)
-}
-
-// Puts each item that's kept at its new position. The positions are optional only because they're
-// filled out of order.
-fn scattered<Tag, T: Owned>(take items: List<T>, renumbering: Renumbering<Tag, Tag>) -> List<T?> {
-  proved require items.size == renumbering.old_size() and renumbering.has_no_gaps()
-  claim result.size == renumbering.new_size() and every slot in result { slot is not none }
-  claim every number, target in renumbering.targets {
-    if renumbering.is_kept[number] and target is some(id) {
-      identical(result[id.number], some((old items)[number]))
-    }
-  }
-
-  var slots = List<T?>.filled_by(renumbering.new_size(), _ => none)
-  for done, item in take items {
-    invariant slots.count(slot => slot is none)
-      == slots.size - renumbering.is_kept[..done].count(kept => kept)
-    invariant every number, target in renumbering.targets {
-      if renumbering.is_kept[number] and target is some(id) {
-        identical(slots[id.number], if number < done { some((old items)[number]) } else { none })
-      }
-    }
-
-    if renumbering.is_kept[done] and renumbering.targets[done] is some(id) {
-      slots[id.number] = item
-    }
-  }
-
-  slots
-}
-
-fn unwrapped<T: Owned>(take slots: List<T?>) -> List<T> {
-  proved require every slot in slots { slot is not none }
-  claim result.size == old slots.size
-  claim every number, slot in old slots { identical(some(result[number]), slot) }
-
-  var items = List<T>()
-  items.reserve(slots.size)
-  for slot in take slots { items.push(slot else panic("every slot was filled")) }
-  items
-}
+// The order that `sort` gives. Only an item that has a NaN differs from itself.
+spec fn must_precede<T: Ordered>(a: T, b: T) -> Bool { a == a and (b != b or a < b) }
