@@ -316,6 +316,7 @@ internal fn Renumbering.is_compaction(self) -> Bool {
 
   var count = 0
   for done, kept in @is_kept {
+    // `and` would branch on `kept`, which is hard to predict, and can double a `renumber`'s time.
     if kept & (@targets[done]?.number != count) { return false }
     count += Int(kept)
   }

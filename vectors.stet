@@ -219,6 +219,8 @@ pub fn Vector.sort_by<Tag, T: Owned, K: Ordered, E>(
 ) -> Renumbering<Tag, Tag> fails E {
   claim if fails { identical(@items, old @items) } else { result.is_reordering(old @items, @items) }
 
+  // `sorted_indexes`, which `sort_with` uses, only takes a comparison. Comparing keys in that way
+  // would take over twice as long for Ints, and wouldn't put a NaN last.
   var order = List.filled_by(@items.size, number => Id<Tag>(number))
   order.sort_by(id => key(@items[id.number]))
   @put_in_order(order)
