@@ -4,7 +4,7 @@
 import ./graphs { Graph, Reference, Removal, Table, rows_in }
 import ./ids { Id, Range }
 import ./links { Link, is_dependent, is_reachable, max_rows }
-import ./refusals { Refusal, is_first_unknown }
+import ./refusals { Refusal, names_first_unknown }
 import ./renumberings { Renumbering }
 import ./survivors { Survivors, are_maximal, numbers_in }
 import ./typedvec

@@ -10,9 +10,7 @@ pub fn renumber_ids<Tag>(edit ids: [Id<Tag>], renumbering: Renumbering<Tag, Tag>
   claim if fails Refusal.dangling(positions) { positions == renumbering.dangling(old ids) }
   claim if renumbering.knows(old ids) and fails { fails Refusal.dangling(_) }
   claim if not renumbering.knows(old ids) {
-    fails Refusal.unknown_id(number, size)
-      and size == renumbering.old_size()
-      and is_first_unknown(number, old ids, size)
+    fails refusal and names_first_unknown(refusal, old ids, renumbering.old_size())
   }
 
   claim if fails {
@@ -38,10 +36,8 @@ pub fn renumber_or_drop<Tag>(
 ) -> List<Int> fails Refusal {
   claim never panics
   claim succeeds == renumbering.knows(old ids)
-  claim if fails {
-    fails Refusal.unknown_id(number, size)
-      and size == renumbering.old_size()
-      and is_first_unknown(number, old ids, size)
+  claim if fails refusal {
+    names_first_unknown(refusal, old ids, renumbering.old_size())
   }
 
   claim if fails {
@@ -67,12 +63,8 @@ pub fn renumber_or_clear<Tag>(
     if link is some(id) { id.number < renumbering.old_size() }
   }
 
-  claim if fails {
-    fails Refusal.unknown_id(number, size)
-      and size == renumbering.old_size()
-      and (old links).first_where(link => link is some(id) and id.number >= size)
-        is some(some(first))
-      and number == first.number
+  claim if fails refusal {
+    names_first_unknown(refusal, (old links).filter_map(link => link), renumbering.old_size())
   }
 
   claim if fails {
@@ -88,6 +80,7 @@ pub fn renumber_or_clear<Tag>(
       .filter(at => (old links)[at] is some(id) and renumbering.is_removed(id))
   }
 
+  proof first_unknown_ignores_nones(links, renumbering.old_size())
   var positions = List<Int>()
   for position, link in links {
     if link is some(id) and renumbering.apply(id) is none { positions.push(position) }
@@ -98,4 +91,12 @@ pub fn renumber_or_clear<Tag>(
   }
 
   positions
+}
+
+// Leaving out the links that are none doesn't change which id is the first unknown one.
+proof fn first_unknown_ignores_nones<Tag>(links: [Id<Tag>?], size: Int) {
+  claim links.filter_map(link => link).first_where(id => id.number >= size)
+    == (links.first_where(link => link is some(id) and id.number >= size) else none)
+
+  if links.size > 0 { first_unknown_ignores_nones(links[..links.size - 1], size) }
 }

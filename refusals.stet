@@ -34,7 +34,11 @@ Refusal is Shown {
   }
 }
 
-// Whether this is the number of the first of these ids that a table of this size doesn't have.
-pub spec fn is_first_unknown<Tag>(number: Int, ids: [Id<Tag>], size: Int) -> Bool {
-  ids.first_where(id => id.number >= size) is some(first) and first.number == number
+// The one rule for a list with an id past the end: the refusal names the first id that a table of
+// this size doesn't have, and the size.
+pub spec fn names_first_unknown<Tag>(refusal: Refusal, ids: [Id<Tag>], size: Int) -> Bool {
+  refusal is :unknown_id(number, table_size)
+    and table_size == size
+    and ids.first_where(id => id.number >= size) is some(first)
+    and first.number == number
 }

@@ -1,6 +1,6 @@
 // A value that says where each of a table's items went.
 import ./ids { Id, Range }
-import ./refusals { Refusal, is_first_unknown }
+import ./refusals { Refusal, names_first_unknown }
 import ./survivors { Survivors, are_maximal, numbers_in }
 
 // Maps the ids of a table before a change, which are tagged From, to its ids afterward. It stores
@@ -119,11 +119,7 @@ pub fn Renumbering.apply(self, id: Id<From>) -> Id<To>? fails Refusal {
 pub fn Renumbering.apply_to_ids(self, ids: [Id<From>]) -> List<Id<To>?> fails Refusal {
   claim never panics
   claim succeeds == @knows(ids)
-  claim if fails {
-    fails Refusal.unknown_id(number, size)
-      and size == @old_size()
-      and is_first_unknown(number, ids, size)
-  }
+  claim if fails refusal { names_first_unknown(refusal, ids, @old_size()) }
 
   claim if succeeds { result == ids.map(id => @targets[id.number]) }
 
@@ -134,11 +130,7 @@ pub fn Renumbering.apply_to_ids(self, ids: [Id<From>]) -> List<Id<To>?> fails Re
 pub fn Renumbering.find_dangling(self, ids: [Id<From>]) -> List<Int> fails Refusal {
   claim never panics
   claim succeeds == @knows(ids)
-  claim if fails {
-    fails Refusal.unknown_id(number, size)
-      and size == @old_size()
-      and is_first_unknown(number, ids, size)
-  }
+  claim if fails refusal { names_first_unknown(refusal, ids, @old_size()) }
 
   claim if succeeds { result == @dangling(ids) }
 

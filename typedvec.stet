@@ -8,7 +8,7 @@ pub module
 
 import ./graphs
 import ./ids
-import ./refusals { is_first_unknown }
+import ./refusals { names_first_unknown }
 import ./renumberings
 import ./survivors
 import ./vectors

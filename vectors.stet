@@ -1,7 +1,7 @@
 // A table whose items are reached by tagged ids. This file has its public calls, and moves.stet has
 // the private steps behind them.
 import ./ids { Id, Range }
-import ./refusals { Refusal, is_first_unknown }
+import ./refusals { Refusal, names_first_unknown }
 import ./renumberings { Renumbering }
 
 part moves
@@ -90,11 +90,7 @@ pub fn Vector.retain<Tag, T: Owned, E>(
 pub fn Vector.remove(edit self, ids: [Id<Tag>]) -> Renumbering<Tag, Tag> fails Refusal {
   claim never panics
   claim fails == any id in ids { id.number >= old @items.size }
-  claim if fails {
-    fails Refusal.unknown_id(number, size)
-      and size == old @items.size
-      and is_first_unknown(number, ids, size)
-  }
+  claim if fails refusal { names_first_unknown(refusal, ids, old @items.size) }
 
   claim if fails { identical(@items, old @items) }
   claim if succeeds { result.is_removal(old @items, @items) }
@@ -249,8 +245,8 @@ pub fn Vector.reorder(edit self, order: [Id<Tag>]) -> Renumbering<Tag, Tag> fail
     fails Refusal.wrong_size(expected, actual)
       and expected == old @items.size
       and actual == order.size
-  } else if fails Refusal.unknown_id(number, size) {
-    size == old @items.size and is_first_unknown(number, order, size)
+  } else if fails refusal and refusal is :unknown_id(_, _) {
+    names_first_unknown(refusal, order, old @items.size)
   } else if fails {
     fails Refusal.repeated_id(number) and order.count(id => id.number == number) > 1
   }

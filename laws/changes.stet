@@ -32,8 +32,8 @@ pub fn merge_reaches_the_choice(edit table: Vector<A, Int>, choices: [Id<A>], id
 
   claim if choices.size < old table.items.size {
     fails NoAnswer {}
-  } else if fails Refusal.unknown_id(number, size) {
-    size == old table.items.size and is_first_unknown(number, choices, size)
+  } else if fails Refusal(refusal) and refusal is :unknown_id(_, _) {
+    names_first_unknown(refusal, choices, old table.items.size)
   } else if fails {
     fails Refusal.chosen_not_kept(number)
       and number < choices.size
