@@ -65,6 +65,8 @@ pub fn renumber_or_clear<Tag>(
 
   claim if fails refusal {
     names_first_unknown(refusal, (old links).filter_map(link => link), renumbering.old_size())
+  } by {
+    first_unknown_ignores_nones(old links, renumbering.old_size())
   }
 
   claim if fails {
@@ -80,7 +82,6 @@ pub fn renumber_or_clear<Tag>(
       .filter(at => (old links)[at] is some(id) and renumbering.is_removed(id))
   }
 
-  proof first_unknown_ignores_nones(links, renumbering.old_size())
   var positions = List<Int>()
   for position, link in links {
     if link is some(id) and renumbering.apply(id) is none { positions.push(position) }
