@@ -1,7 +1,8 @@
 // Indexes, and ranges of them, that say in their type which table they're for.
 
 // The position of an item in a table. The Tag can be any type, and is usually an empty record that
-// names the table, such as `data Vertex {}`.
+// names the table, such as `data Vertex {}`. Two aliases of one type are one tag, so after
+// `type Vertex = Int` and `type Face = Int`, a vertex's id would read a face.
 pub type Id<Tag> { pub readonly number: Size }
 
 Id is Ordered

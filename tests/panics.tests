@@ -75,3 +75,12 @@ test "a graph panics on another graph's table, if it differs in place or size" {
     changed.follow(from, rows, (_, _) => [to.id(Id(0))]) catch _ {}
   }) == is_wrong
 }
+
+test "a removal panics just on a table that was added after it was made" {
+  var graph = Graph.new()
+  early = graph.add(words_of("ash"))
+  swept = graph.sweep([])
+  late = graph.add(words_of("elm"))
+  (table, is_wrong) = each((early, false), (late, true))
+  expect does_panic(() => { _ = swept.renumbering(table) }) == is_wrong
+}
