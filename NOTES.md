@@ -26,8 +26,8 @@
 - An id takes 64 bits, so adding an item never fails.
 - A range that was empty and one that lost all of its items both come back as `:empty`, which has no
   position.
-- A renumbering refuses a range that ends past its old table, even if the range is empty, and names
-  the id just before the range's end.
+- A range that ends past its table is refused even if it's empty, and the refusal names the id just
+  before the range's end.
 - Except in `pin`, `sweep` and `cascade`, which name the lowest id in the earliest table, a refusal
   names the first fault in a list. But `renumber_ids` names an unknown id ahead of any reference
   that dangles.

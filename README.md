@@ -1,17 +1,31 @@
 # typedvec
 
-A Stet package for tables that point into each other by number, as in a mesh or a compiler. Each
-table's indexes carry a type tag, so mixing them up doesn't compile. Removing, deduplicating,
-sorting or appending returns a *renumbering*, which says where every old index went. You compose
-renumberings, and apply them to whatever refers to the table. It can also sweep away what nothing
-uses, or cascade a removal, across several tables, and leave alone the items that you pin.
+This is a Stet package for programs whose tables point into each other by number, as a mesh's faces
+point to its vertices. Such programs tend to go wrong in two ways. A number is used with the wrong
+table, or a table changes and the numbers that point into it go out of date.
+
+To stop the first, each table has a *tag*, which is a type that names it. A row's number is an *id*
+that carries the tag, so using it with another table doesn't compile. To stop the second, each call
+that removes, merges, sorts or appends rows returns a *renumbering*, which says where every old id
+went. The package can also [clean up several tables at once](#sweeps-and-cascades), by following the
+references between them.
 
 Add it to your project with `stet add PATH/TO/THIS/FOLDER local/typedvec`.
+
+## Changing a table
+
+The main job has three steps. Change a table, join the renumberings with `then`, and apply the
+result to everything that depends on the table. That's usually of two kinds:
+
+- A *parallel* table has the same tag and the same number of rows, and holds more about the same
+  items, so that one id reaches a row in each. Below, the heights are parallel to the names.
+- A *reference* is an id, or a range of ids, that you've stored somewhere. An id *dangles* if its
+  item has been removed. Below, the route is a list of references, and its stop at Troy dangles.
 
 ```stet
 import local/typedvec { Vector }
 
-data City {}  // The tag. Tables that share it are parallel, and take an Id<City>.
+data City {}  // This is the tag. A table that has it takes only an Id<City>.
 
 fn main() {
   var names = Vector<City, Text>.new()
@@ -39,15 +53,28 @@ Oslo at 23 m, Lima at 154 m, Oslo at 23 m
 The stops at [1] were dangling.
 ```
 
+Troy was removed, so its stop was dropped and reported by its position in the route. The second Oslo
+was *merged* into the first, which is called its *chosen duplicate*, so that stop still works.
+
 [demo/main.stet](demo/main.stet) is a larger example, which joins, cuts and sorts a mesh, and drops
 its unused vertices. Build it with `stet build demo/main.stet -o tmp/demo`.
 
 ## The calls
 
-A `Vector<Tag, T>` is reached by an `Id<Tag>` or a `Range<Tag>`. It has `new`, `of`, `push`,
-`push_all`, `at`, `get`, `slice`, `has`, `size`, `ids`, `map` and `items`. `table.id(n)` checks a
-number from outside, and `for id in range` goes through a range. If the range is in a field or a
-`var`, write `for id in copy part.range`.
+### Tables, ids and ranges
+
+A table is a `Vector<Tag, T>`, and you reach its items by an `Id<Tag>` or a `Range<Tag>`. It has the
+calls `new`, `of`, `push`, `push_all`, `at`, `get`, `slice`, `has`, `size`, `ids` and `map`, and the
+field `items`. `table.id(n)` checks a number from outside, and returns its id if there is one.
+
+Give each kind of table a tag of its own, such as `data Vertex {}`. Any type can be a tag, but **two
+aliases of one type are one tag.** After `type Vertex = Int` and `type Face = Int`, a vertex's id
+reads a face with no error. A plain number has no tag at all. `Id(n)` takes whichever tag is
+expected, so it and `table.id(n)` accept a number that you took from another table's id.
+
+A range holds the ids from `range.start` up to, but not including, `range.end`. You can go through
+them with `for id in range`. If the range is in a field or a `var`, write
+`for id in copy part.range`.
 
 | To ask a range for | Call |
 |-|-|
@@ -56,8 +83,7 @@ number from outside, and `for id in range` goes through a range. If the range is
 | Its count | `range.count()` or `range.size()` |
 | Whether it has an id | `range.has(id)` |
 
-Each of those takes a time that doesn't depend on the range's length. That's for a `Range`, since
-generic code that only knows it as an `Iterator` still walks it.
+### Changes
 
 | To change a table | What the renumbering says |
 |-|-|
@@ -68,6 +94,11 @@ generic code that only knows it as an `Iterator` still walks it.
 | `sort()`, `sort_by(key)`, `sort_with(before)` | The ids follow a stable sort. |
 | `reorder(ids)` | The ids follow the order that you list. |
 | `append(other)` | The other table's ids, of any tag, become ids of this one. It isn't for this one's own ids. |
+
+Give `sort_with` a strict comparison, such as `a < b`, since `a <= b` can reverse ties. If there may
+be a NaN, use `sort` or `sort_by`, since with `a < b` it can leave the other items out of order.
+
+### Renumberings
 
 | To apply a renumbering `r` to | Call |
 |-|-|
@@ -83,13 +114,19 @@ generic code that only knows it as an `Iterator` still walks it.
 `r.removed()` lists the ids that were removed, `r.inverse()` maps new ids back to old ones, and
 `Renumbering.identity<Tag>(size)` changes nothing.
 
-A call fails with a `Refusal` if an id is past the end, or sizes don't match. A tag tells tables
+### Refusals and panics
+
+A call is *refused*, and fails with a `Refusal`, if an id is past the end of its table or sizes
+don't match. So an id that the old table never had isn't reported as removed. A tag tells tables
 apart, but not one table before and after a change, so see
 [Reaching the right item](#reaching-the-right-item) for the mistakes that aren't refused.
 
-Apart from the sorts, a call takes time in proportion to the table, list or range that it goes
-through, and `append` only goes through what it adds. On 20 million Ints, a removal takes about
-0.1 s, and a deduplication or a sort of what's left takes 1 to 2 s.
+A few mistakes panic instead. `at` and `slice` panic past the end of the table, as a List's index
+does. So does making an id from a negative number, making a range that ends before it starts, or
+giving `identity` or `grown_to` a negative size.
+
+To prove that your own function can't panic, write `claim never panics` on it. `must not panic`
+rejects most of the package's calls, since it doesn't accept their proofs.
 
 ## Reaching the right item
 
@@ -97,7 +134,8 @@ through, and `append` only goes through what it adds. On 20 million Ints, a remo
 
 **A renumbering is only for ids that existed before its change, and an append's is only for the
 appended table's.** Apply it exactly once to each of those, and to no others. This isn't checked.
-Any id with the right tag is accepted if it's in range, and then reaches some other item.
+Any id with the right tag is accepted if it's in range, even one that has been renumbered already,
+and then reaches some other item.
 
 So an append leaves the table's own ids as they are, and an id from `push` needs only the
 renumberings that come after it. The same goes for ranges, and for `then`. Keep one renumbering for
@@ -223,13 +261,13 @@ The colors are red and green, and the ids that were removed are [].
 
 ## Sweeps and cascades
 
-A *sweep* keeps some roots and all that a kept row refers to, and removes the rest. A *cascade*
-removes some items and every row that holds the id of a removed one. Both go through any number of
-tables, and give an ordinary renumbering for each. No table changes until you apply those.
+A *sweep* keeps the items that you give it as *roots*, and all that a kept row refers to, and
+removes the rest. A *cascade* removes the items that you name, and every row that holds the id of a
+removed one. A sweep's roots and a cascade's named items are both called its *starts*. Neither
+ever removes an item that you've [*pinned*](#pins).
 
-**Use a `Table` only with the `Graph` that returned it.** One from another graph compiles, and is
-caught only by its place and size. It panics if those differ. If they match, it's silently taken for
-this graph's own, even with another tag, so you could pin or remove the wrong table's items.
+For either one, you first tell a `Graph` which tables take part, and which references to *follow*.
+You get back an ordinary renumbering for each table, and no table changes until you apply those.
 
 ```stet
 import local/typedvec { Graph, Id, Vector }
@@ -278,11 +316,23 @@ The sweep left Oslo and Bern, and the roads [[#0, #1]].
 | `graph.cascade(named)` | Returns a `Removal` of the named items, and all that leads to them by ids. A row's range only shrinks. It's refused if any of them is pinned. |
 | `removal.renumbering(table)` | Makes that table's renumbering, even if it lost nothing. Survivors keep their order. |
 
-Parallel tables count as one. `add` just one of them, and call `follow` with that `Table` for each
-one that holds references. A second `add` would make a separate table.
+### What a graph can't check
 
-A graph can answer many sweeps and cascades. Once the tables have changed, make a new graph, and
-use only the `Table`s that it returns.
+**Use a `Table` only with the `Graph` that returned it.** One from another graph compiles, and is
+caught only by its place and size. It panics if those differ. If they match, it's silently taken for
+this graph's own, even with another tag, so you could pin or remove the wrong table's items. A
+`Removal` also panics on a `Table` that was added after it was made.
+
+**Once the tables have changed, make a new graph.** A graph can answer many sweeps and cascades, but
+it only knows the sizes and references that it read. If you sort a table and then apply a sweep of
+the old graph, you can lose the wrong items, even one that you pinned. A new graph has no pins, so
+pin the items again, by their new ids.
+
+**Add each table once.** Parallel tables count as one, so `add` just one of them, and call `follow`
+with that `Table` for each one that holds references. A second `add` makes a separate table, with
+its own references and pins, so its renumbering can remove an item that you pinned in the first.
+
+### What a graph refuses
 
 An id or a range past the end of its table is refused, even in a row that would go. Of several
 faults, you get the first in this order:
@@ -295,17 +345,10 @@ faults, you get the first in this order:
    before its end. `pin` refuses its items in the same way, and then pins none of them.
 3. A pinned item that a `cascade` would remove.
 
-The time is in proportion to the rows, references, starts and pins, or at worst to sorting them. A
-range counts as one, however long it is. A chain of five million rows takes about 0.4 s and 400 MB,
-including making the graph, and a million rows that each hold a long range take under 0.1 s.
-
-Afterward, `apply_to_range` still goes through each id of the range that you give it. For very many
-long ranges, there's a shortcut after a sweep: a kept row's followed range is still whole and the
-same size, so if it isn't empty, just `apply` the renumbering to its `start`.
-
 ### Pins
 
-Pin what has to outlast every clean-up, such as a default material or a program's entry point.
+*Pin* an item that has to outlast every sweep and cascade, such as a default material or a
+program's entry point.
 
 ```stet
 import local/typedvec { Graph, Vector }
@@ -339,43 +382,84 @@ The sweep left plain.
   in the earliest table.
 - If you name none, but a chain of followed ids leads from a pinned row to an item that you did
   name, the cascade is refused in the same way. That row could neither go, nor stay without
-  dangling. A pinned row's range can still shrink, so pin its items too if they have to stay.
+  dangling. A pinned row's range can still shrink, even to nothing, so pin its items too if they
+  have to stay.
 - Pins don't change a `Removal` that you already have, or affect what you do to a table directly.
-- Pins belong to their graph. When the tables have changed and you make a new graph, pin the items
-  again, by their new ids.
+
+## Speed
+
+Apart from the sorts, a call takes time in proportion to the table, list or range that it goes
+through, and `append` only goes through what it adds. These times are for a table of random Ints.
+Each runs from the best to the worst that has been measured, on more than one machine.
+
+| Call | Rows | Time |
+|-|-|-|
+| `retain`, removing a third of the rows | 20 million | 0.13 to 0.2 s |
+| `deduplicate`, of what that leaves | 13.3 million | 1.2 to 2.6 s |
+| `sort`, of what that leaves | 8.4 million | 1.5 to 4 s |
+| `sort`, of the whole table | 20 million | 5 to 12 s |
+
+A range's `get`, `last`, `count`, `size` and `has` take a time that doesn't depend on its length.
+That's for a `Range`, since generic code that only knows it as an `Iterator` still walks it.
+
+A sweep or a cascade takes time in proportion to the rows, references, starts and pins, or at worst
+to sorting them. A range counts as one, however long it is. A chain of five million rows takes about
+0.4 s and 400 MB, including making the graph, and a million rows that each hold a long range take
+under 0.1 s.
+
+`apply_to_range` goes through each id of the range that you give it. For very many long ranges,
+there's a shortcut after a sweep. A kept row's followed range is still whole and the same size, so
+if it isn't empty, just `apply` the renumbering to `range.start`.
 
 ## What's proved
 
+Each rule here is a claim on the call that it's about, or a law in the file that's named beside its
+subject. All of the code is generic. Unless a rule says otherwise, it's proved for items that are
+Ints, pairs of Ints or ids, and for the closures in those laws, which only read. The proofs assume
+that Stet's standard library, whose sorts and Map are used here, works as it says.
+
+**Ids and ranges** ([laws/ranges.stet](laws/ranges.stet))
+- A range's `get`, `last`, `count` and `has` give the right answers, and never panic.
+
+**Changes to a table** ([laws/changes.stet](laws/changes.stet), and the sorts' laws below)
 - After a removal, a deduplication, a merge, a sort or an append, an id reaches the same item as
   before, or its chosen duplicate. It's reported removed exactly if you removed it. That's for the
   ids that [the renumbering is for](#which-ids-a-renumbering-is-for), and it's also proved for both
   sides of the removal, append and sort that are shown there.
+
+**Sorting** ([laws/sorting.stet](laws/sorting.stet))
 - `sort`, `sort_by` and `sort_with` put a table of any size in order and keep ties as they were,
-  when what they compare is an Int. Give `sort_with` a strict comparison, such as `a < b`. With
-  `a <= b`, it can reverse ties.
+  when what they compare is an Int, and `sort_with` compares it with `<`.
 - `sort` puts pairs of floats in order, with those that have a NaN last.
-- Applying two renumberings in turn equals applying their composition, for ids, ranges and tables.
-  With `renumbered`, use the same filler each time. With `renumber`, neither may leave a gap.
+
+**Parallel tables** ([laws/parallel_tables.stet](laws/parallel_tables.stet))
 - `renumber`, `renumbered` and `append_parallel` put each row that's kept at its new id, so parallel
   tables line up.
+
+**References** (the claims in [renumberings.stet](renumberings.stet) and
+[references.stet](references.stet))
+- The positions that are reported as dangling are exactly those of references to removed items.
 - A range comes back whole exactly if it has survivors and they're contiguous and in order.
   Otherwise its pieces hold just its survivors, in their old order, and none could be joined to
   the next.
-- A range's `get`, `last`, `count` and `has` give the right answers, and never panic.
-- The positions that are reported as dangling are exactly those of references to removed items.
+
+**Composition** ([laws/composition.stet](laws/composition.stet))
+- Applying two renumberings in turn equals applying their composition, for ids, ranges and tables.
+  With `renumbered`, use the same filler each time. With `renumber`, neither may leave a gap.
+
+**Refusals and panics** (the claims on each call)
 - A call that fails leaves each table or list that it would have edited as it was. For
   `append_parallel`, that's both tables.
 - A refusal names a fault that's really there, with the right ids and sizes. Of several ids past the
-  end, it names the first in your list, except that `pin`, `sweep` and `cascade` name the lowest in
-  the earliest table.
-- No call in the tables under "The calls" panics by itself, unless it's given a negative size or
-  memory runs out. To rely on that, write `claim never panics` on your function. `must not panic`
-  rejects most of these calls, since it doesn't accept that proof.
+  end, a table or a renumbering names the first in your list.
+- No call in the three tables under [The calls](#the-calls) panics by itself, unless it's given a
+  negative size or memory runs out.
 
-The next rules are proved for one graph, with its own `Table`s and pins, and the rows as it read
-them. It can't tell if a table has changed since. So if you sort a table and then apply a sweep of
-the old graph, you can lose the wrong items, even one that you pinned.
+The last two subjects are proved for one graph, with its own `Table`s and pins, and the rows as it
+read them. [What a graph can't check](#what-a-graph-cant-check) is up to you.
 
+**Sweeps and cascades** ([laws/clean_ups.stet](laws/clean_ups.stet))
+- `follow` adds exactly the references that your closure returns.
 - A sweep keeps an item exactly if it's a root or is pinned, or followed references lead to it from
   such an item.
 - A cascade removes an item exactly if you named it, or a chain of followed ids leads from it to one
@@ -383,42 +467,35 @@ the old graph, you can lose the wrong items, even one that you pinned.
 - After either, survivors keep their order, and no followed id in a surviving row dangles. After a
   sweep, a surviving row's followed ranges come back whole, at their old sizes, unless they were
   empty.
+- Removing a subtree [as shown](#a-table-that-refers-to-itself) is never refused if its top and each
+  parent are in the table, and each row that's left has the new id of the parent that it had.
+- `follow`, `pin`, `sweep` and `cascade` fail exactly if there's a fault, and name the first in
+  [the order above](#what-a-graph-refuses). A `follow` or a `pin` that fails leaves the graph as it
+  was.
+
+**Pins** ([laws/pins.stet](laws/pins.stet))
 - No sweep or cascade removes a pinned item. A cascade from valid starts is refused exactly if it
   would have to remove one, and [Pins](#pins) says which it names. With nothing pinned, the starts
   and the references alone decide what goes.
 - A new graph has no pins. `pin` adds exactly those that you give it, and `add` and `follow` leave
   them as they are.
-- Removing a subtree [as shown](#a-table-that-refers-to-itself) is never refused if its top and each
-  parent are in the table, and each row that's left has the new id of the parent that it had.
-- `follow` adds exactly the references that your closure returns.
-- `follow`, `pin`, `sweep` and `cascade` fail exactly if there's a fault, and name the first in the
-  order under "Sweeps and cascades". A `follow` or a `pin` that fails leaves the graph as it was.
 
-All of the code is generic. Unless a rule says otherwise, it's proved for items that are Ints,
-pairs of Ints or ids, and for the closures in [proved.stet](proved.stet), which only read. The
-proofs assume that Stet's standard library, whose sorts and Map are used here, works as it says.
-
-## What's only tested or checked at run time
+## What's only tested
 
 - That mixing up tags doesn't compile is tested by test/mixups.sh, for what the calls take and what
-  they return. test/tags.sh checks that no call invents a link between two tags. But a plain number
-  has no tag, so `Id(n)` and `table.id(n)` accept one that you took from another table's id.
+  they return. test/tags.sh checks that no call invents a link between two tags.
 - Sorting by texts, pairs, floats or a key that can fail is tested, with ties, on up to 5,000 rows.
 - Items of other types, such as texts, floats and values that can't be copied, are tested.
 - The wording of a refusal is tested, and so is which of several repeats or bad choices it names.
 - That `renumbered` puts your filler in each gap is tested.
-- That a range's `get`, `last` and `count` don't walk it is tested, on ranges of up to 2^56 ids.
 - Looping over a range, and small calls such as `id`, `ids` and `map`, are tested.
+- The mistakes that this page says will panic are checked at run time, and each panic is tested.
+- Speed is only tested. test/large.stet changes a million rows. test/chains.stet sweeps and cascades
+  five million rows, 2,500,000 pins and half a million tables, and test/overlaps.stet up to a
+  million long ranges, in many shapes and orders. A range's `get`, `last` and `count` are tried on
+  up to 2^56 ids.
 - The programs on this page are run by test/readme.sh, which checks what they print.
-- Every bulk change is tested in generated chains against a plain model. The chains follow the ids,
-  ranges and parallel rows of the first table and of each appended one, and have calls that are
-  refused. test/large.stet tries a million rows.
-- Sweeps and cascades are also tested against a slow model, on generated tables and pins. Their
-  speed is only tested. test/chains.stet tries five million rows, 2,500,000 pins and half a million
-  tables, and test/overlaps.stet tries up to a million long ranges, in many shapes and orders.
-- That a `Table` belongs to its graph is checked at run time, and only by its place and size. One
-  from another graph panics if those differ. If they're the same, it's taken for this graph's own,
-  even if its tag is different. A `Removal` also panics on a table that was added after it was made.
-- `at` and `slice` check at run time, and panic past the end of the table, as a List's index does.
-  So does making an id from a negative number, making a range that ends before it starts, or giving
-  `identity` or `grown_to` a negative size. Each of those panics is tested.
+
+The package is also tested against slow models. Every bulk change is tried in generated chains,
+which follow the ids, ranges and parallel rows of the first table and of each appended one, and have
+calls that are refused. Sweeps and cascades are tried on generated tables and pins.
