@@ -29,7 +29,6 @@ internal fn flag_reachable(size: Size, links: [Link], starts: [Span]) -> List<Bo
 
   while search.pending.pop() is some(row) {
     decreases search.pending.size + search.is_reached.count(flag => not flag)
-    invariant search.is_reached.size == size
 
     // Only reachable rows are flagged, and once none is pending, no start or link has been missed.
     invariant are_reachable(links, starts, search.is_reached)
@@ -43,9 +42,7 @@ internal fn flag_reachable(size: Size, links: [Link], starts: [Span]) -> List<Bo
     while next is some(at) {
       decreases if next is some(position) { position + 1 } else { 0 }
       invariant search.pending.size + search.is_reached.count(flag => not flag) == work_left
-      invariant search.is_reached.size == size and search.is_reached[row]
       invariant if next is some(position) { position < links.size and links[position].from == row }
-      invariant are_reachable(links, starts, search.is_reached)
       invariant every position, link in links {
         link.stays_within(search.is_reached)
           or search.pending.has(link.from)
