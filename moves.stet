@@ -1,5 +1,5 @@
-// The private steps behind a Vector's calls. Each kind of change makes its renumbering first, and
-// then has `move_items` carry it out.
+// The private steps behind a Vector's calls. A removal, a merge or a sort makes its renumbering
+// first, and then has `move_items` carry it out.
 part of vectors
 
 // Removing items.
